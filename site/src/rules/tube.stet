@@ -1,0 +1,100 @@
+// The schoolhouse is one tube of equal links, which are numbered from one end. This file knows
+// which links stand in the building and which are flying, and nothing about their shapes.
+
+// The links from `from` up to but not including `to`. The knot is the one that was pinched.
+pub data Piece { from: Size, knot: Size, to: Size } where from <= knot < to
+
+pub fn Piece.size(self) -> Int { @to - @from }
+
+pub fn Piece.has(self, link: Int) -> Bool { @from <= link < @to }
+
+pub type Tube { pub readonly standing: List<Bool>, pub readonly flown: List<Piece> }
+  claim every piece in @flown { piece.to <= @standing.size }
+  // Each link is in exactly one place, which is the building or a single kite.
+  claim every link in 0..@standing.size {
+    @flown.count(piece => piece.has(link)) == (if @standing[link] { 0 } else { 1 })
+  }
+  // The building and the kites always add up to the whole tube.
+  claim @standing.count(stands => stands) + @flown.sum(piece => piece.size()) == @standing.size
+
+pub fn Tube.new(links: Size) -> Tube {
+  claim result.standing.size == links and result.flown.is_empty()
+
+  Tube { standing: List.filled(links, true), flown: [] }
+}
+
+pub fn Tube.is_standing(self, link: Int) -> Bool { 0 <= link < @standing.size and @standing[link] }
+
+pub fn Tube.links_standing(self) -> Int { @standing.count(stands => stands) }
+
+// The piece that comes loose when `knot` is pulled hard enough to free `wanted` links. It grows
+// evenly both ways, and goes on one way if it meets a gap or an end of the tube on the other.
+pub fn Tube.unravel(self, knot: Int, wanted: Int) -> Piece? {
+  require wanted >= 1
+  claim (result is none) == not @is_standing(knot)
+  claim if result is some(piece) { piece.knot == knot and @can_fling(piece) }
+  claim if result is some(piece) {
+    piece.size() == wanted
+      or piece.size() < wanted and not @is_standing(piece.from - 1) and not @is_standing(piece.to)
+  }
+
+  if not @is_standing(knot) { return none }
+  var from = knot, to = knot + 1
+  while to - from < wanted {
+    can_go_on = @is_standing(to)
+    if @is_standing(from - 1) and (knot - from < to - knot or not can_go_on) {
+      from -= 1
+    } else if can_go_on {
+      to += 1
+    } else {
+      break
+    }
+  }
+
+  Piece { from, knot, to }
+}
+
+pub fn Tube.can_fling(self, piece: Piece) -> Bool {
+  claim result == every link in piece.from..piece.to { @is_standing(link) }
+
+  piece.to <= @standing.size and @standing[piece.from..piece.to].all(stands => stands)
+}
+
+// Takes a piece out of the building. Returns false if some of it is already flying.
+pub fn Tube.fling(edit self, piece: Piece) -> Bool {
+  claim result == old @can_fling(piece)
+  claim @standing.size == old @standing.size
+  claim if result { @flown == old @flown + [piece] } else { identical(self, old self) }
+
+  if not @can_fling(piece) { return false }
+  mark(edit @standing, piece, false)
+  @flown.push(piece)
+  true
+}
+
+// Puts the piece at `index` in `flown` back into the building, and changes no other link.
+pub fn Tube.reel_in(edit self, index: Int) {
+  require 0 <= index < @flown.size
+  claim @standing.size == old @standing.size
+  claim @flown == old @flown[..index] + old @flown[index + 1..]
+  claim every link in 0..@standing.size {
+    @standing[link] == ((old @standing)[link] or (old @flown)[index].has(link))
+  }
+
+  piece = @flown.remove(index)
+  mark(edit @standing, piece, true)
+}
+
+pub proof fn reeling_in_undoes_a_fling(before: Tube, piece: Piece) {
+  require before.can_fling(piece)
+  claim flung_and_reeled_in(before, piece) == before
+}
+
+fn flung_and_reeled_in(take tube: Tube, piece: Piece) -> Tube {
+  if tube.fling(piece) { tube.reel_in(tube.flown.size - 1) }
+  tube
+}
+
+fn mark(edit standing: List<Bool>, piece: Piece, is_standing: Bool) {
+  for link in piece.from..piece.to { standing[link] = is_standing }
+}
