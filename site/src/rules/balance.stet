@@ -1,0 +1,70 @@
+// How hard the kites pull, and how far that tips the schoolhouse. Forces are counted in the weight
+// of one link, and angles in hundredths of a degree.
+import ./tube { Piece, Tube }
+
+const pull_per_link = 2
+const weight_of_class = 500
+const torque_per_tilt = 60
+pub const max_tilt = 1800
+pub const max_level_tilt = 300
+
+// How far a link is to the right of the middle of the building.
+pub type Arm = Int where -1000 <= it <= 1000
+
+// A positive tilt is clockwise, so the left side is high and the right side is low.
+pub type Tilt = Int where -max_tilt <= it <= max_tilt
+
+pub data Balance { lift: Int, weight: Int, tilt: Tilt }
+
+// `arms` has the arm of each link in the tube.
+pub fn Balance.of(tube: Tube, arms: [Arm]) -> Balance {
+  require arms.size == tube.standing.size
+  claim result.tilt == tilt_from(tube.flown.sum(piece => torque_of(piece, arms)))
+
+  // Kites that are all tied on one side never pull that side down.
+  claim if tube.flown.all(piece => arms[piece.knot] <= 0) { result.tilt >= 0 }
+  claim if tube.flown.all(piece => arms[piece.knot] >= 0) { result.tilt <= 0 }
+
+  Balance {
+    lift: tube.flown.sum(pull_of),
+    weight: tube.links_standing() + weight_of_class,
+    tilt: tilt_from(tube.flown.sum(piece => torque_of(piece, arms))),
+  }
+}
+
+fn pull_of(piece: Piece) -> Int { piece.size() * pull_per_link }
+
+// A kite pulls straight up at its knot, wherever the rest of its piece came from.
+fn torque_of(piece: Piece, arms: [Arm]) -> Int {
+  require piece.knot < arms.size
+  claim (result > 0) == (arms[piece.knot] < 0) and (result < 0) == (arms[piece.knot] > 0)
+
+  pull_of(piece) * -arms[piece.knot]
+}
+
+fn tilt_from(torque: Int) -> Tilt { (torque / torque_per_tilt).clamp(-max_tilt, max_tilt) }
+
+// Pulling harder on a side never lowers it.
+pub proof fn tilt_follows_torque(less: Int, more: Int) {
+  require less <= more
+  claim tilt_from(less) <= tilt_from(more)
+}
+
+pub fn Balance.is_light(self) -> Bool { @lift >= @weight }
+
+pub fn Balance.is_level(self) -> Bool { @tilt.abs() <= max_level_tilt }
+
+// This rounds down, so that it never says 100 of a building that's too heavy.
+pub fn Balance.lift_percent(self) -> Int {
+  require @lift >= 0 and @weight > 0
+  claim (result >= 100) == @is_light()
+
+  @lift * 100 / @weight
+}
+
+// This rounds up, so that the same number is never shown as both level and crooked.
+pub fn Balance.tilt_degrees(self) -> Int {
+  claim (result <= 3) == @is_level()
+
+  @tilt.abs().ceil_div(100)
+}

@@ -1,0 +1,34 @@
+// Weighs a straight tube of 601 links, whose middle is link 300, with these pieces flown from it.
+fn weigh(pieces: [Piece]) -> Balance {
+  var tube = Tube(601)
+  for piece in pieces { expect tube.fling(piece) }
+  arms: List<Arm> = List.filled_by(601, link => link - 300)
+  Balance.of(tube, arms)
+}
+
+test "with no kites the building is level and too heavy" {
+  expect weigh([]) == Balance { lift: 0, weight: 1101, tilt: 0 }
+}
+
+test "a kite on the left lifts the left, and lightens the building" {
+  // It pulls with 120, at 200 from the middle.
+  expect weigh([Piece { from: 70, knot: 100, to: 130 }])
+    == Balance { lift: 120, weight: 1041, tilt: 400 }
+}
+
+test "the same piece tips the building either way, by where it was pinched" {
+  expect weigh([Piece { from: 240, knot: 250, to: 360 }]).tilt == 200
+  expect weigh([Piece { from: 240, knot: 350, to: 360 }]).tilt == -200
+}
+
+test "a small kite far out balances a large one close in" {
+  expect weigh([Piece { from: 0, knot: 0, to: 30 }, Piece { from: 360, knot: 400, to: 450 }]).tilt
+    == 0
+}
+
+test "the building never tips past 18 degrees" {
+  expect weigh([Piece { from: 300, knot: 600, to: 601 }]).tilt == -1800
+}
+
+expect Balance { lift: 999, weight: 1000, tilt: 0 }.lift_percent() == 99
+expect Balance { lift: 0, weight: 1, tilt: -301 }.tilt_degrees() == 4
