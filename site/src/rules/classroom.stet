@@ -1,0 +1,78 @@
+// The children and their desks slide along the floor when it tilts. Places are in thousandths of a
+// drawing unit from the middle of the room, and speeds are in those per second.
+import ./balance { Tilt, max_level_tilt }
+import ./wobble { StepMs }
+
+// In drawing units, how far each wall is from the middle, and how far a rider reaches to each side.
+pub const wall = 200
+pub const rider_reach = 22
+
+const farthest = (wall - rider_reach) * 1000
+const top_speed = 500_000
+const walking_speed = 70_000
+
+// Nobody can be anywhere but wholly between the walls.
+pub type Place = Int where -farthest <= it <= farthest
+type Speed = Int where -top_speed <= it <= top_speed
+
+// A rider stops at `leftmost` and `rightmost`, which leave room for those who are nearer the wall.
+pub type Rider {
+  pub readonly place: Place,
+  pub readonly speed: Speed = 0,
+  seat: Place,
+  leftmost: Place,
+  rightmost: Place,
+}
+  claim @leftmost <= @place <= @rightmost and @leftmost <= @seat <= @rightmost
+
+// On a crooked floor a rider slides, and on a level one it shuffles back to its seat.
+pub fn Rider.advance(edit self, ms: StepMs, tilt: Tilt) {
+  claim @place.abs() + rider_reach * 1000 <= wall * 1000
+
+  // Nobody starts to slide uphill.
+  claim if tilt > max_level_tilt and old @speed >= 0 { @place >= old @place }
+  claim if tilt < -max_level_tilt and old @speed <= 0 { @place <= old @place }
+
+  @speed = if tilt.abs() > max_level_tilt {
+    (@speed + tilt * ms / 3).clamp(-top_speed, top_speed)
+  } else {
+    ((@seat - @place) * 1000 / ms).clamp(-walking_speed, walking_speed)
+  }
+
+  unhindered = @place + @speed * ms / 1000
+  @place = unhindered.clamp(@leftmost, @rightmost)
+  if @place != unhindered { @speed = rebound(@speed) }
+}
+
+fn rebound(speed: Speed) -> Speed {
+  if speed.abs() > walking_speed { -speed / 3 } else { 0 }
+}
+
+pub type Classroom { pub readonly children: List<Rider>, pub readonly desks: List<Rider> }
+
+pub fn Classroom.new() -> Classroom {
+  Classroom {
+    children: row([-160, -112, -64, 0, 64, 112, 160], 25),
+    desks: row([-140, -86, 86, 140], 40),
+  }
+}
+
+// Seats a row of riders, who are `gap` apart when they're piled against a wall.
+fn row(seats: [Int], gap: Int) -> List<Rider> {
+  var riders = List<Rider>()
+  for i, units in seats {
+    seat: Place = units * 1000
+    leftmost = min(seat, -farthest + i * gap * 1000)
+    rightmost = max(seat, farthest - (seats.size - 1 - i) * gap * 1000)
+    riders.push(Rider { place: seat, seat, leftmost, rightmost })
+  }
+
+  riders
+}
+
+pub fn Classroom.advance(edit self, ms: StepMs, tilt: Tilt) {
+  claim @children.size == old @children.size
+
+  for edit child in @children { child.advance(ms, tilt) }
+  for edit desk in @desks { desk.advance(ms, tilt) }
+}
