@@ -11,7 +11,6 @@ const farthest = (wall - rider_reach) * 1000
 const top_speed = 500_000
 const walking_speed = 70_000
 
-// Nobody can be anywhere but wholly between the walls.
 pub type Place = Int where -farthest <= it <= farthest
 type Speed = Int where -top_speed <= it <= top_speed
 
@@ -23,12 +22,12 @@ pub type Rider {
   leftmost: Place,
   rightmost: Place,
 }
+  // Nobody can be anywhere but wholly between the walls.
+  claim @place.abs() + rider_reach * 1000 <= wall * 1000
   claim @leftmost <= @place <= @rightmost and @leftmost <= @seat <= @rightmost
 
 // On a crooked floor a rider slides, and on a level one it shuffles back to its seat.
 pub fn Rider.advance(edit self, ms: StepMs, tilt: Tilt) {
-  claim @place.abs() + rider_reach * 1000 <= wall * 1000
-
   // Nobody starts to slide uphill.
   claim if tilt > max_level_tilt and old @speed >= 0 { @place >= old @place }
   claim if tilt < -max_level_tilt and old @speed <= 0 { @place <= old @place }
