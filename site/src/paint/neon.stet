@@ -1,0 +1,30 @@
+// Paints a length of the tube. Each link keeps its own color, whether it's in a wall or in a kite.
+import browser
+import ../world/blueprint { schoolhouse }
+import ../world/geometry { Point }
+import ./brush { Pen, stroke, trace_path }
+
+// `joints` are the ends of the links from `first_link` on. Pulling a length loose lights up even
+// the parts of it that were blacked out.
+pub fn paint_tube(pen: Pen, first_link: Int, joints: [Point], is_loose: Bool) {
+  links = schoolhouse.links[first_link..first_link + joints.size - 1]
+  var from = 0
+  for to in 1..=links.size {
+    link = links[from]
+    if to < links.size and links[to] == link { continue }
+    trace_path(pen, joints[from..=to])
+    if link.is_lit or is_loose {
+      stroke_neon(pen, link.part.hue)
+    } else {
+      stroke(pen, "hsl({link.part.hue} 45% 55% / 0.24)", 2.0)
+    }
+
+    from = to
+  }
+}
+
+pub fn stroke_neon(pen: Pen, hue: Int, width: F64 = 5.0) {
+  stroke(pen, "hsl({hue} 100% 50% / 0.17)", width * 2.4)
+  stroke(pen, "hsl({hue} 100% 58%)", width)
+  stroke(pen, "hsl({hue} 100% 91%)", width * 0.36)
+}
