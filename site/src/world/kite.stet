@@ -1,0 +1,64 @@
+// One kite's journey: it twangs out of the hand, folds, rides the wind, and may be reeled back.
+import ../rules/tube { Piece }
+import ../rules/wobble { StepMs, Wobble }
+import ./geometry { Point, ease, point, polar }
+import ./shapes { Shape }
+import ./sky { Perch, Sky }
+
+const folding_ms = 650.0
+pub const reeling_ms = 700
+
+// How a piece left the hand. `joints` are measured from the hand, and `recoil` points the way that
+// the tube was pulling.
+pub data Throw { hand: Point, recoil: Point, joints: List<Point> }
+
+pub data Kite {
+  piece: Piece,
+  shape: Shape,
+  outline: List<Point>,
+  perch: Perch,
+  throw: Throw,
+  wobble: Wobble = Wobble.plucked(),
+  reeled_ms: Int? = none,
+}
+
+pub fn Kite.advance(edit self, ms: StepMs) {
+  @wobble.advance(ms)
+  @reeled_ms = @reeled_ms.map(so_far => min(so_far + ms, reeling_ms))
+}
+
+pub fn Kite.is_flying(self) -> Bool { @reeled_ms is none }
+
+pub fn Kite.is_home(self) -> Bool { @reeled_ms == reeling_ms }
+
+// How much of the way back to the building it has come, from 0 to 1.
+pub fn Kite.homecoming(self) -> F64 { ease(F64(@reeled_ms else 0), 0.0, F64(reeling_ms)) }
+
+// How far it has folded, from 0 to 1.
+pub fn Kite.folding(self) -> F64 { ease(F64(@wobble.age_ms), 0.0, folding_ms) }
+
+pub fn Kite.radius(self) -> F64 { @outline.map(joint => joint.length()).max() else 0.0 }
+
+// Each kite has its own clock, so that they don't all bob together.
+fn Kite.seconds(self, sky: Sky) -> F64 { sky.seconds + F64(@piece.knot) }
+
+pub fn Kite.center(self, sky: Sky) -> Point {
+  seconds = @seconds(sky)
+  drift = point(16.0 * sky.wind() + 9.0 * (seconds * 0.7).sin(), 8.0 * (seconds * 1.1).sin())
+  rest = sky.place(@perch) + drift
+  spring = (@throw.hand - rest) * @wobble.swing(1500.0) + @throw.recoil * @wobble.ring(900.0)
+  rest + spring * @wobble.strength()
+}
+
+// Where its joints are on the stage. `home` is where they belong in the building.
+pub fn Kite.joints(self, sky: Sky, home: [Point]) -> List<Point> {
+  seconds = @seconds(sky)
+  tumble = @throw.recoil.x / 110.0 * @wobble.ring(1100.0)
+  heading = polar(1.0, tumble - 0.25 * sky.wind() + 0.12 * (seconds * 1.3).sin())
+  folded = shapes.with_tail(@outline, @piece.size(), sky.wind(), seconds)
+  (center, folding, homecoming) = (@center(sky), @folding(), @homecoming())
+  List.filled_by(folded.size, i => {
+    aloft = center + @throw.joints[i].toward(folded[i].turned(heading), folding)
+    aloft.toward(home[i], homecoming)
+  })
+}

@@ -1,0 +1,42 @@
+// The part of the stage in which kites fly, and the wind that blows there.
+import ./camera { Camera }
+import ./geometry { Point, ease, mix, point }
+
+// A place in the sky that's in view whatever the window's shape. `across` goes from -1 to 1, and
+// `up` from 0 to 1.
+pub data Perch { across: F64, up: F64 }
+
+// `seconds` is the clock for the weather and the scenery.
+pub data Sky { camera: Camera = Camera {}, seconds: F64 = 0.0 }
+
+const margin = 95.0
+const elbow_room = 210.0
+
+// The wind gusts, and now and then turns. It's from -1 to 1, and positive when it blows to the
+// right.
+pub fn Sky.wind(self) -> F64 {
+  0.3 + 0.5 * (@seconds * 0.19).sin() + 0.2 * (@seconds * 0.83).sin()
+}
+
+// Perches lie in an arch over the schoolhouse.
+pub fn Sky.place(self, perch: Perch) -> Point {
+  x = perch.across * min(@camera.right() - margin, 640.0)
+  lowest = mix(550.0, 330.0, ease(x.abs(), 60.0, 560.0))
+  highest = min(-@camera.top() - margin, 900.0)
+  point(x, -mix(lowest, highest, perch.up))
+}
+
+// The perch that's nearest to `aim`, among those that are clear of the ones already taken. If the
+// sky is full, it's one of the least crowded.
+pub fn Sky.find_perch(self, aim: Point, taken: [Perch]) -> Perch {
+  others = taken.map(perch => @place(perch))
+  choices =
+    List.filled_by(25 * 5, i => Perch { across: F64(i / 5 - 12) / 12.0, up: F64(i % 5) / 4.0 })
+  best = choices.min_by(perch => {
+    at = @place(perch)
+    crowding = others.sum(other => max(elbow_room - other.distance_to(at), 0.0).powi(2))
+    at.distance_to(aim) + crowding / 8.0
+  })
+
+  best else panic("there are always perches to choose from")
+}
