@@ -1,0 +1,147 @@
+// The whole toy as one value. It joins the rules to the shapes, and knows nothing of the browser.
+import ../rules/balance { Balance, Tilt }
+import ../rules/classroom { Classroom }
+import ../rules/flight { Flight, Phase }
+import ../rules/tube { Piece }
+import ../rules/wobble { StepMs, Wobble, max_step_ms }
+import ./blueprint { arms, schoolhouse }
+import ./fleet { Fleet }
+import ./geometry { Point, mix, point }
+import ./grip { Grip }
+import ./kite { Throw }
+import ./posture { Posture, Tug }
+import ./sky { Sky }
+
+const strongest_recoil = 260.0
+const camera_lag_ms = 350.0
+
+// A bulge that has been let go, and is shivering away.
+data Twang { tug: Tug, wobble: Wobble = Wobble.plucked() }
+
+pub type Scene {
+  pub sky: Sky = Sky {},
+  pub readonly fleet: Fleet,
+  pub readonly balance: Balance,
+  pub readonly flight: Flight = Flight(),
+  pub readonly classroom: Classroom = Classroom(),
+  pub readonly grip: Grip? = none,
+
+  // These follow the flight's altitude and strain a little late, so that nothing starts with a
+  // jerk.
+  pub readonly height: F64 = 0.0,
+  pub readonly looseness: F64 = 0.0,
+
+  // When the balance changes, the building rocks from this far off its new tilt.
+  rock_angle: F64 = 0.0,
+  rocking: Wobble = Wobble.still(),
+  twangs: List<Twang> = [],
+}
+
+pub fn Scene.new() -> Scene {
+  fleet = Fleet(schoolhouse.links.size)
+  Scene { balance: Balance.of(fleet.tube, arms), fleet }
+}
+
+pub fn Scene.phase(self) -> Phase { @flight.phase(@balance) }
+
+fn radians(tilt: Tilt) -> F64 { (F64(tilt) / 100.0).to_radians() }
+
+pub fn Scene.angle(self) -> F64 {
+  radians(@balance.tilt) + @rock_angle * @rocking.swing(1700.0)
+}
+
+pub fn Scene.posture(self) -> Posture {
+  var tugs = @twangs.map(twang => Tug { ..twang.tug, by: twang.tug.by * twang.wobble.swing(230.0) })
+  if @grip is some(held) { tugs.push(held.tug()) }
+  Posture(@angle(), @looseness, tugs)
+}
+
+// The standing link that's nearest to a point, if one is within reach.
+pub fn Scene.link_near(self, at: Point, reach: F64) -> Int? {
+  posture = @posture()
+  var nearest: Int? = none, least = reach
+  for link, is_standing in @fleet.tube.standing {
+    if not is_standing { continue }
+    distance = posture.joint(link).distance_to(at)
+    if distance < least {
+      nearest = link
+      least = distance
+    }
+  }
+
+  nearest
+}
+
+pub fn Scene.pinch(edit self, knot: Int, hand: Point) {
+  if @fleet.tube.is_standing(knot) { @grip = Grip { knot, start: hand, hand } }
+}
+
+pub fn Scene.pull_to(edit self, hand: Point) {
+  if edit @grip is some(held) { held.hand = hand }
+}
+
+// The piece that would fly if the hand let go now.
+pub fn Scene.held_piece(self) -> Piece? {
+  held = try @grip
+  if held.is_taut() { @fleet.tube.unravel(held.knot, held.links_wanted()) } else { none }
+}
+
+// The balance that there would be if the hand let go now.
+pub fn Scene.forecast(self) -> Balance? {
+  piece = try @held_piece()
+  var tube = copy @fleet.tube
+  if tube.fling(piece) { Balance.of(tube, arms) } else { none }
+}
+
+// Lets the tube spring back into place, with no kite.
+pub fn Scene.drop_grip(edit self) {
+  held = @grip.take() else return
+  pluck = Tug { ..held.tug(), by: point(3.0, 8.0) }
+  @twangs.push(Twang { tug: if held.is_taut() { held.tug() } else { pluck } })
+}
+
+// Returns the piece that flew, if it had been stretched far enough.
+pub fn Scene.let_go(edit self) -> Piece? {
+  held = try @grip
+  loose = @held_piece()
+  if loose is some(piece) { @launch(held, piece) }
+  @drop_grip()
+  loose
+}
+
+fn Scene.launch(edit self, held: Grip, piece: Piece) {
+  joints = held.stretch(piece, @posture()).map(joint => joint - held.hand)
+  recoil = (-held.pull()).limited_to(strongest_recoil)
+  aim = point(1.5 * held.start.x + 0.8 * recoil.x, -600.0 + recoil.y)
+  perch = @sky.find_perch(aim, @fleet.kites.map(kite => kite.perch))
+  if @fleet.launch(piece, Throw { hand: held.hand, recoil, joints }, perch) { @reweigh() }
+}
+
+pub fn Scene.reel(edit self, index: Int) { @fleet.reel(index) }
+
+fn Scene.reweigh(edit self) {
+  angle = @angle()
+  @balance = Balance.of(@fleet.tube, arms)
+  @rock_angle = angle - radians(@balance.tilt)
+  @rocking = Wobble.plucked()
+}
+
+pub fn Scene.advance(edit self, ms: Int) {
+  for done in 0..ms by max_step_ms { @step(min(ms - done, max_step_ms)) }
+}
+
+fn Scene.step(edit self, ms: StepMs) {
+  kites_before = @fleet.kites.size
+  @fleet.advance(ms)
+  if @fleet.kites.size != kites_before { @reweigh() }
+
+  @flight.advance(ms, @balance)
+  @classroom.advance(ms, @balance.tilt)
+  @rocking.advance(ms)
+  for edit twang in @twangs { twang.wobble.advance(ms) }
+  @twangs.retain(twang => not twang.wobble.is_still())
+
+  catching_up = F64(ms) / camera_lag_ms
+  @height = mix(@height, F64(@flight.altitude) / 1000.0, catching_up)
+  @looseness = mix(@looseness, F64(@flight.strain_ms) / F64(flight.tearing_ms), catching_up)
+}

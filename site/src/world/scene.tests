@@ -1,0 +1,82 @@
+const left_wall = Point { x: -200.0, y: -100.0 }
+const right_wall = Point { x: 200.0, y: -100.0 }
+
+// Pinches a point of the blueprint, wherever that is now, and pulls it straight down.
+fn stretch(edit scene: Scene, at: Point, distance: F64) {
+  hand = scene.posture().place(at)
+  scene.pinch(scene.link_near(hand, 10.0) else panic("there's no tube there"), hand)
+  scene.pull_to(hand + point(0.0, distance))
+}
+
+fn fling(edit scene: Scene, at: Point, distance: F64) -> Int {
+  stretch(edit scene, at, distance)
+  scene.let_go()?.size() else 0
+}
+
+fn all_joints(scene: Scene) -> List<Point> { scene.posture().joints(0, schoolhouse.links.size) }
+
+test "a longer stretch makes a larger kite, up to a limit, and a slack one makes none" {
+  (distance, links) = each((23.0, 0), (25.0, 20), (150.0, 120), (90_000.0, 220))
+  var scene = Scene()
+  expect fling(edit scene, left_wall, distance) == links
+  expect scene.grip is none
+}
+
+test "a stretched piece reaches the hand, and stays joined to the building at both ends" {
+  var scene = Scene()
+  stretch(edit scene, left_wall, 150.0)
+  (some(held), some(piece)) = (scene.grip, scene.held_piece()) else panic("nothing is held")
+  joints = held.stretch(piece, scene.posture())
+  expect joints[0].distance_to(scene.posture().joint(piece.from)) < 0.001
+  expect joints[120].distance_to(scene.posture().joint(piece.to)) < 0.001
+  expect joints[piece.knot - piece.from].distance_to(point(-200.0, 50.0)) < 0.001
+}
+
+test "a kite on the left wall lifts it as forecast, and one on the right levels it" {
+  var scene = Scene()
+  stretch(edit scene, left_wall, 150.0)
+  forecast = scene.forecast()
+  _ = scene.let_go()
+  scene.advance(3000)
+  expect forecast == scene.balance and scene.angle().to_degrees().is_near(8.0, 0.001)
+  expect scene.posture().place(left_wall).y < scene.posture().place(right_wall).y
+  expect all_joints(scene).all(joint => joint.y <= 0.0)
+  expect scene.classroom.children.all(child => child.place > 0)
+
+  expect fling(edit scene, right_wall, 150.0) == 120
+  scene.advance(3000)
+  expect scene.angle() == 0.0
+}
+
+type Move = pinch(u16) | pull(i16, i16) | fling(u16, i16, i16) | let_go | drop | reel(u8) | wait(u8)
+
+fn play(edit scene: Scene, move: Move) {
+  match move {
+    :pinch(link) => scene.pinch(Int(link) * 37 % schoolhouse.links.size, Point {})
+    :pull(x, y) => scene.pull_to(point(F64(x), F64(y)))
+    :fling(link, x, y) => for step in [Move.pinch(link), :pull(x, y), :let_go] {
+      play(edit scene, step)
+    }
+    :let_go => _ = scene.let_go()
+    :drop => scene.drop_grip()
+    :reel(index) if not scene.fleet.kites.is_empty() =>
+      scene.reel(Int(index) % scene.fleet.kites.size)
+    :reel(_) => {}
+    :wait(time) => scene.advance(Int(time) * 5)
+  }
+}
+
+test "after any play, reeling everything in puts every joint back" (moves: List<Move>) {
+  var scene = Scene()
+  for move in moves {
+    play(edit scene, move)
+    expect scene.balance == Balance.of(scene.fleet.tube, arms)
+    expect scene.angle().to_degrees().abs() < 45.0
+  }
+
+  scene.drop_grip()
+  for index in 0..scene.fleet.kites.size { scene.reel(index) }
+  scene.advance(15_000)
+  expect scene.fleet.tube == Scene().fleet.tube and scene.flight == Flight()
+  for i, joint in all_joints(scene) { expect joint.distance_to(schoolhouse.joints[i]) < 0.001 }
+}
