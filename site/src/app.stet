@@ -1,20 +1,45 @@
 import browser
 import ./paint/picture { Easel }
+import ./play
 import ./world/camera { Camera }
+
+// A hidden tab gets no frames, so a longer gap than this is cut short.
+const longest_frame_ms = 250
 
 fn animate(canvas: HTMLCanvasElement) {
   easel = Easel.on(canvas) else return
+  var last_frame = (await Window.next_frame()).round()
   loop {
-    _ = await Window.next_frame()
-    easel.paint(Camera {
-      width: F64(max(canvas.client_width, 1)),
-      height: F64(max(canvas.client_height, 1)),
-    })
+    now = (await Window.next_frame()).round()
+    play.advance((now - last_frame).to_int_clamped(0, longest_frame_ms), camera_for(canvas))
+    easel.paint(play.scene, play.target)
+    last_frame = now
   }
+}
+
+fn camera_for(canvas: HTMLCanvasElement) -> Camera {
+  Camera { width: F64(max(canvas.client_width, 1)), height: F64(max(canvas.client_height, 1)) }
 }
 
 view Page() {
   <main class="dark">
-    <canvas role="img" aria-label="A neon schoolhouse" on.mount={await animate(element)}></canvas>
+    <Stage/>
   </main>
+}
+
+view Stage() {
+  live kites = play.scene.fleet.kites.size
+
+  <canvas
+    role="img"
+    aria-label="A neon schoolhouse with {@kites.with_noun("kite", "kites")}"
+    class.can-pinch={play.target is some(:link(_))}
+    class.can-reel={play.target is some(:kite(_))}
+    class.pinching={play.scene.grip is not none}
+    on.mount={await animate(element)}
+    on.pointerdown={play.press(event)}
+    on.pointermove={play.move(event)}
+    on.pointerup={play.release(event)}
+    on.pointercancel={play.cancel(event)}
+  ></canvas>
 }

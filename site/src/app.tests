@@ -1,9 +1,52 @@
-import test_tabs { css, open_tab, wait }
+import test_tabs { wait }
+import ./helpers {
+  fling, has_kites, is_lit, open_school, point_at, screen_x, screen_y, stage, stretch,
+}
 
-test "the schoolhouse glows against the night" with test_tabs {
-  tab = open_tab("/")
-  tab.resize(1000, 920)
-  wait(100ms)
-  expect tab.color_at(css("canvas"), 300.0, 600.0).r > 220
-  expect tab.color_at(css("canvas"), 500.0, 100.0).r < 80
+with test_tabs
+
+test "the clock unravels into a kite, and clicking the kite puts it back" {
+  tab = open_school()
+  expect is_lit(tab, -30, -312) and has_kites(tab, "0 kites")
+  stretch(tab, 0, -282, -200)
+  wait(500ms)
+  expect is_lit(tab, 0, -82) and has_kites(tab, "0 kites")
+  tab.pointer_up()
+  wait(4s)
+  expect not is_lit(tab, -30, -312) and not is_lit(tab, 0, -82) and has_kites(tab, "1 kite")
+
+  point_at(tab, 0, -575)
+  tab.pointer_down()
+  tab.pointer_up()
+  wait(4s)
+  expect is_lit(tab, -30, -312) and has_kites(tab, "0 kites")
+}
+
+test "a kite on the left wall is drawn lifting the left side" {
+  tab = open_school()
+  fling(tab, -200, -100, 150)
+  wait(4s)
+
+  // The spire's tip at (0, -398) turns by 8 degrees, and rises by 360 times the sine of that.
+  expect is_lit(tab, 55, -443) and not is_lit(tab, -55, -443)
+}
+
+test "neither a click on the tube nor a drag through the air makes a kite" {
+  tab = open_school()
+  fling(tab, -200, -100, 10)
+  fling(tab, -300, -350, 150)
+  expect has_kites(tab, "0 kites")
+}
+
+test "a second finger can't steal or release the piece that the first is holding" {
+  tab = open_school()
+  tab.finger_down(stage(), screen_x(-200), screen_y(-100))
+  tab.finger_move(stage(), screen_x(-300), screen_y(-300))
+  tab.finger_down(stage(), screen_x(200), screen_y(-100), finger: 2)
+  tab.finger_move(stage(), screen_x(300), screen_y(-300), finger: 2)
+  tab.finger_up(finger: 2)
+  wait(500ms)
+  expect has_kites(tab, "0 kites") and is_lit(tab, -300, -300) and not is_lit(tab, 300, -300)
+  tab.finger_up()
+  expect has_kites(tab, "1 kite")
 }

@@ -1,9 +1,10 @@
 // Paints one whole frame, from the back to the front.
 import browser
-import ../world/blueprint { schoolhouse }
 import ../world/camera { Camera }
 import ./brush { Pen, copy_halved, fill_band, resize, scratch_pen }
-import ./neon
+import ../world/scene { Scene, Target }
+import ./kites
+import ./school
 
 // A glowing picture gains little from more pixels than this, and each one costs time.
 const most_pixels = 3_500_000.0
@@ -17,12 +18,14 @@ pub fn Easel.on(canvas: HTMLCanvasElement) -> Easel? {
   Easel { pen: try canvas.get_context("2d", alpha: false), blurs }
 }
 
-pub fn Easel.paint(self, camera: Camera) {
-  pen = @pen
+pub fn Easel.paint(self, scene: Scene, target: Target?) {
+  (pen, camera, posture) = (@pen, scene.sky.camera, scene.posture())
   @aim(camera)
   pen.fill_style = "#0a0820"
   fill_band(pen, camera, camera.top(), camera.bottom())
-  neon.paint_tube(pen, 0, schoolhouse.joints, false)
+  school.paint(pen, scene, posture)
+  kites.paint(pen, scene, posture, target)
+  school.paint_hand(pen, scene, posture, target)
   @bloom(0.9)
 }
 

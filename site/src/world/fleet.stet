@@ -26,8 +26,9 @@ fn Fleet.rarest_shape(self) -> Shape {
   Shape.all.min_by(shape => @kites.count(kite => kite.shape == shape)) else :diamond
 }
 
-// Starts a kite on its way home. It goes on pulling until it gets there.
-pub fn Fleet.reel(edit self, index: Int) {
+// Starts the kite that's tied at `knot` on its way home. It goes on pulling until it gets there.
+pub fn Fleet.reel(edit self, knot: Int) {
+  index = @kites.find_where(kite => kite.piece.knot == knot) else return
   if @kites[index].is_flying() { @kites[index].reeled_ms = 0 }
 }
 
@@ -39,13 +40,15 @@ pub fn Fleet.advance(edit self, ms: StepMs) {
   }
 }
 
-// The flying kite that's under a point, or the nearest if several are. A small one counts from
-// `reach` away.
+// The knot of the flying kite that's under a point, or the nearest if several are. A small one
+// counts from `reach` away.
 pub fn Fleet.kite_at(self, at: Point, reach: F64, sky: Sky) -> Int? {
   var hits = List<(F64, Int)>()
-  for index, kite in @kites {
+  for kite in @kites {
     distance = kite.center(sky).distance_to(at)
-    if kite.is_flying() and distance <= max(kite.radius(), reach) { hits.push((distance, index)) }
+    if kite.is_flying() and distance <= max(kite.radius(), reach) {
+      hits.push((distance, kite.piece.knot))
+    }
   }
 
   hits.min_by(hit => hit.0).map(hit => hit.1)

@@ -18,6 +18,9 @@ const camera_lag_ms = 350.0
 // A bulge that has been let go, and is shivering away.
 data Twang { tug: Tug, wobble: Wobble = Wobble.plucked() }
 
+// A thing that can be taken hold of.
+pub type Target = link(Int) | kite(knot: Int)
+
 pub type Scene {
   pub sky: Sky = Sky {},
   pub readonly fleet: Fleet,
@@ -56,8 +59,13 @@ pub fn Scene.posture(self) -> Posture {
   Posture(@angle(), @looseness, tugs)
 }
 
+pub fn Scene.target_at(self, at: Point, reach: F64) -> Target? {
+  if @fleet.kite_at(at, reach, @sky) is some(knot) { return :kite(knot) }
+  :link(try @link_near(at, reach))
+}
+
 // The standing link that's nearest to a point, if one is within reach.
-pub fn Scene.link_near(self, at: Point, reach: F64) -> Int? {
+fn Scene.link_near(self, at: Point, reach: F64) -> Int? {
   posture = @posture()
   var nearest: Int? = none, least = reach
   for link, is_standing in @fleet.tube.standing {
@@ -117,7 +125,11 @@ fn Scene.launch(edit self, held: Grip, piece: Piece) {
   if @fleet.launch(piece, Throw { hand: held.hand, recoil, joints }, perch) { @reweigh() }
 }
 
-pub fn Scene.reel(edit self, index: Int) { @fleet.reel(index) }
+pub fn Scene.reel(edit self, knot: Int) { @fleet.reel(knot) }
+
+pub fn Scene.reel_all(edit self) {
+  for piece in copy @fleet.tube.flown { @reel(piece.knot) }
+}
 
 fn Scene.reweigh(edit self) {
   angle = @angle()

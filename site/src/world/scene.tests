@@ -60,7 +60,7 @@ fn play(edit scene: Scene, move: Move) {
     :let_go => _ = scene.let_go()
     :drop => scene.drop_grip()
     :reel(index) if not scene.fleet.kites.is_empty() =>
-      scene.reel(Int(index) % scene.fleet.kites.size)
+      scene.reel(scene.fleet.kites[Int(index) % scene.fleet.kites.size].piece.knot)
     :reel(_) => {}
     :wait(time) => scene.advance(Int(time) * 5)
   }
@@ -75,7 +75,7 @@ test "after any play, reeling everything in puts every joint back" (moves: List<
   }
 
   scene.drop_grip()
-  for index in 0..scene.fleet.kites.size { scene.reel(index) }
+  scene.reel_all()
   scene.advance(15_000)
   expect scene.fleet.tube == Scene().fleet.tube and scene.flight == Flight()
   for i, joint in all_joints(scene) { expect joint.distance_to(schoolhouse.joints[i]) < 0.001 }

@@ -1,0 +1,43 @@
+// The page tests use a window in which a drawing unit is half a pixel, and give places in units.
+import test_tabs { BrowserTab, TestColor, css, open_blank_tab, wait }
+
+pub fn stage() -> Text { css("canvas") }
+
+pub fn open_school() -> BrowserTab {
+  tab = open_blank_tab()
+  tab.resize(800, 460)
+  tab.set_frame_rate(4)
+  tab.visit("/")
+  wait(1s)
+  tab
+}
+
+pub fn screen_x(x: Int) -> F64 { 400.0 + F64(x) / 2.0 }
+pub fn screen_y(y: Int) -> F64 { 335.8 + F64(y) / 2.0 }
+
+pub fn point_at(tab: BrowserTab, x: Int, y: Int) { tab.point_at(stage(), screen_x(x), screen_y(y)) }
+
+pub fn color_at(tab: BrowserTab, x: Int, y: Int) -> TestColor {
+  tab.color_at(stage(), screen_x(x), screen_y(y))
+}
+
+pub fn is_lit(tab: BrowserTab, x: Int, y: Int) -> Bool {
+  color = color_at(tab, x, y)
+  max(color.r, color.g) > 215
+}
+
+// Pinches the tube, and pulls it straight up.
+pub fn stretch(tab: BrowserTab, x: Int, y: Int, distance: Int) {
+  point_at(tab, x, y)
+  tab.pointer_down()
+  point_at(tab, x, y - distance)
+}
+
+pub fn fling(tab: BrowserTab, x: Int, y: Int, distance: Int) {
+  stretch(tab, x, y, distance)
+  tab.pointer_up()
+}
+
+pub fn has_kites(tab: BrowserTab, kites: Str) -> Bool {
+  tab.attribute(stage(), "aria-label") == "A neon schoolhouse with {kites}"
+}

@@ -1,0 +1,76 @@
+// The page's state, and what a person can do to it.
+import ./world/camera { Camera }
+import ./world/geometry { Point, point }
+import ./world/scene as scenes { Scene, Target }
+
+// How near a pointer has to come to something, in pixels.
+const mouse_reach = 26.0
+const finger_reach = 36.0
+
+pub var scene = Scene()
+
+// What the mouse would take hold of.
+pub var target: Target? = none
+
+// The pointer that holds the tube. Any other is ignored until it lets go.
+var holder: Int? = none
+
+pub fn advance(ms: Int, camera: Camera) {
+  @scene.sky.camera = camera
+  @scene.sky.seconds += F64(ms) / 1000.0
+  @scene.advance(ms)
+}
+
+fn place_of(event: PointerEvent) -> Point { @scene.sky.camera.to_stage(point(event.x, event.y)) }
+
+fn target_of(event: PointerEvent) -> Target? {
+  reach = if event.touch { finger_reach } else { mouse_reach }
+  @scene.target_at(place_of(event), reach / @scene.sky.camera.scale())
+}
+
+pub fn press(event: PointerEvent) {
+  if event.button != 0 or @holder is not none { return }
+  @target = none
+  match target_of(event) {
+    some(:kite(knot)) => @scene.reel(knot)
+    some(:link(link)) => {
+      @scene.pinch(link, place_of(event))
+      @holder = event.id
+    }
+    none => {}
+  }
+}
+
+pub fn move(event: PointerEvent) {
+  if @holder == event.id {
+    @scene.pull_to(place_of(event))
+  } else if @scene.grip is none and not event.touch {
+    @target = target_of(event)
+  }
+}
+
+pub fn release(event: PointerEvent) {
+  if @holder == event.id { let_go() }
+}
+
+pub fn cancel(event: PointerEvent) {
+  if @holder == event.id { drop_grip() }
+}
+
+fn let_go() {
+  @holder = none
+  _ = @scene.let_go()
+}
+
+pub fn drop_grip() {
+  @holder = none
+  @scene.drop_grip()
+}
+
+// A button that's let go in another window is never reported.
+task drop_grip_on_blur {
+  loop {
+    await Window.wait_for(["blur"])
+    drop_grip()
+  }
+}
