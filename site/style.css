@@ -2,6 +2,11 @@
 
 @palette { color: #ff4fa8 }
 
+:root {
+  --pink: #ff66b5;
+  --green: #5dffb0;
+}
+
 html, body { height: 100%; margin: 0; overflow: hidden; background: #0a0820; }
 
 main { position: fixed; inset: 0; user-select: none; -webkit-user-select: none; }
@@ -10,3 +15,75 @@ canvas { display: block; width: 100%; height: 100%; touch-action: none; }
 canvas.can-pinch { cursor: grab; }
 canvas.can-reel { cursor: pointer; }
 canvas.pinching { cursor: grabbing; }
+
+/* Words that lie over the picture let the pointer through to it. */
+
+.banner {
+  position: absolute;
+  inset: 7vh 1rem auto;
+  text-align: center;
+  pointer-events: none;
+  transition: opacity 0.8s, visibility 0.8s;
+}
+.banner.away { opacity: 0; visibility: hidden; }
+.banner h1, .banner h2 {
+  margin: 0;
+  font-size: clamp(1.5rem, min(9vw, 7vh), 4.5rem);
+  font-weight: 700;
+  font-style: italic;
+  line-height: 1.1;
+  color: #fff3fb;
+  text-shadow: 0 0 0.08em #ff8ccb, 0 0 0.35em var(--pink), 0 0 1em var(--pink);
+}
+.banner p { margin: 0.7em 0 0; font-size: clamp(0.85rem, 2.2vh, 1.3rem); color: #cdbff5; }
+
+.dashboard {
+  position: absolute;
+  inset: auto 0.5rem max(0.75rem, env(safe-area-inset-bottom));
+  display: grid;
+  justify-items: center;
+  gap: 0.5rem;
+  pointer-events: none;
+}
+.advice, .panel { background: rgb(16 9 38 / 0.82); border-radius: 1.1rem; }
+.advice { margin: 0; padding: 0.35rem 1.1rem; font-size: 1.1rem; text-align: center; color: #fff3d1; }
+.panel {
+  display: flex;
+  align-items: center;
+  gap: 0.6rem 1.75rem;
+  padding: 0.6rem 0.75rem 0.6rem 1.25rem;
+  border: 1px solid rgb(190 160 255 / 0.22);
+  font-size: 0.85rem;
+  font-variant-numeric: tabular-nums;
+  pointer-events: auto;
+}
+.panel dl, .panel dd, .panel dt { margin: 0; }
+.panel dt { color: #b9aae0; font-weight: 400; }
+.panel dd { text-align: right; color: white; }
+.controls { display: flex; }
+.ledger { display: grid; grid-template-columns: auto 3.7rem; gap: 0 0.4rem; }
+
+.gauges { display: flex; gap: 1.5rem; }
+.gauge { --tone: var(--pink); display: grid; grid-template-columns: auto 1fr; gap: 0.35rem; width: 9.5rem; }
+.gauge.ready { --tone: var(--green); }
+.gauge .reading { font-weight: 700; color: var(--tone); }
+.forecast .reading::before { content: "→ "; }
+.track { position: relative; grid-column: span 2; height: 0.5rem; border-radius: 1rem; background: #32245a; }
+.track > div { position: absolute; height: 100%; border-radius: 1rem; }
+.filled, .marble { background: var(--tone); box-shadow: 0 0 0.6rem var(--tone); transition: width 0.25s, left 0.25s; }
+.level-zone { left: 50%; translate: -50%; outline: 1.5px solid var(--green); outline-offset: 3px; }
+.marble { width: 0.5rem; translate: -50%; scale: 1.3; }
+
+@media (max-width: 760px) {
+  .advice { font-size: 1rem; }
+  .panel { flex-wrap: wrap; justify-content: space-between; column-gap: 0; width: min(100%, 26rem); padding-inline: 1rem; }
+  .gauges, .gauge { width: 100%; }
+}
+
+@media (max-height: 520px) {
+  .dashboard { bottom: 0.25rem; gap: 0.2rem; }
+  .advice { padding-block: 0.1rem; font-size: 0.85rem; }
+  .panel { flex-wrap: nowrap; column-gap: 1rem; width: auto; padding-block: 0.2rem; font-size: 0.75rem; }
+  .gauges { width: auto; }
+  .gauge { width: 6rem; }
+}

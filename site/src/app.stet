@@ -1,4 +1,5 @@
 import browser
+import ./dashboard { Dashboard }
 import ./paint/picture { Easel }
 import ./play
 import ./world/camera { Camera }
@@ -24,6 +25,8 @@ fn camera_for(canvas: HTMLCanvasElement) -> Camera {
 view Page() {
   <main class="dark">
     <Stage/>
+    <Banners/>
+    <Dashboard/>
   </main>
 }
 
@@ -42,4 +45,13 @@ view Stage() {
     on.pointerup={play.release(event)}
     on.pointercancel={play.cancel(event)}
   ></canvas>
+}
+
+view Banners() {
+  live is_untouched = play.scene.fleet.kites.is_empty() and play.scene.phase() == :parked
+
+  <header class="banner" class.away={not @is_untouched}>
+    <h1>"The Schoolhouse Takes Off"</h1>
+    <p>"Five in the morning, on the first day of summer."</p>
+  </header>
 }

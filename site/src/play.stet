@@ -67,6 +67,11 @@ pub fn drop_grip() {
   @scene.drop_grip()
 }
 
+pub fn reel_all() {
+  @target = none
+  @scene.reel_all()
+}
+
 // A button that's let go in another window is never reported.
 task drop_grip_on_blur {
   loop {

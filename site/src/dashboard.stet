@@ -1,0 +1,56 @@
+// The gauges, the advice and the buttons along the bottom of the window.
+import icons { Icon }
+import ./play
+import ./rules/balance { Balance, max_level_tilt, max_tilt }
+import ./words
+
+pub view Dashboard() {
+  // While a piece is held, the gauges show what letting go would do.
+  live forecast = play.scene.forecast()
+  live shown = @forecast else play.scene.balance
+  live standing = play.scene.fleet.tube.links_standing()
+  live flying = play.scene.fleet.kites.sum(kite => kite.piece.size())
+
+  <div class="dashboard">
+    <p role="status" class="advice">{words.advice(play.scene, play.target)}</p>
+    <div class="panel">
+      <dl class="gauges" class.forecast={@forecast is not none}>
+        <LiftGauge balance={@shown}/>
+        <TiltGauge balance={@shown}/>
+      </dl>
+      <dl class="ledger">
+        <dt>"School"</dt>
+        <dd>{words.meters(@standing)}</dd>
+        <dt>"Kites"</dt>
+        <dd>{words.meters(@flying)}</dd>
+      </dl>
+      <div class="controls">
+        <button class="ghost" disabled={@flying == 0} on.click={play.reel_all()}>
+          <Icon name={icons.rotate_ccw}/>"Reel all in"
+        </button>
+      </div>
+    </div>
+  </div>
+}
+
+view LiftGauge(balance: Balance) {
+  <div class="gauge lift" class.ready={balance.is_light()}>
+    <dt>"Lift"</dt>
+    <dd class="reading">"{balance.lift_percent()}%"</dd>
+    <dd class="track" aria-hidden="true">
+      <div class="filled" style.width="{min(balance.lift_percent(), 100)}%"></div>
+    </dd>
+  </div>
+}
+
+// A marble rolls to the low side, as the children do.
+view TiltGauge(balance: Balance) {
+  <div class="gauge tilt" class.ready={balance.is_level()}>
+    <dt>"Tilt"</dt>
+    <dd class="reading">{words.tilt(balance)}</dd>
+    <dd class="track" aria-hidden="true">
+      <div class="level-zone" style.width="{100 * max_level_tilt / max_tilt}%"></div>
+      <div class="marble" style.left="{50 + 50 * balance.tilt / max_tilt}%"></div>
+    </dd>
+  </div>
+}

@@ -1,0 +1,42 @@
+import test_tabs { BrowserTab, css, wait }
+import ./helpers { fling, open_school, stretch }
+
+with test_tabs
+
+fn gauges(tab: BrowserTab) -> List<Text> { tab.texts(css(".reading")) }
+fn ledger(tab: BrowserTab) -> List<Text> { tab.texts(css(".ledger dd")) }
+
+test "the gauges forecast a fling, and the tube adds up before and after it" {
+  tab = open_school()
+  expect gauges(tab) == ["0%", "0°"] and tab.is_disabled("Reel all in")
+
+  // These 120 links pull with 240, against 1,654 links and a class that weighs 500.
+  stretch(tab, -200, -100, 150)
+  expect tab.is_visible("Let go to fling the left wall!")
+  expect gauges(tab) == ["11%", "8° right"] and ledger(tab) == ["177.4 m", "0.0 m"]
+  tab.pointer_up()
+  expect gauges(tab) == ["11%", "8° right"] and ledger(tab) == ["165.4 m", "12.0 m"]
+  expect tab.attribute(css(".filled"), "style") == "width: 11%;"
+  expect tab.attribute(css(".marble"), "style") == "left: 72%;"
+  expect tab.count(css(".ready")) == 0
+
+  tab.click("Reel all in")
+  wait(1s)
+  expect gauges(tab) == ["0%", "0°"] and ledger(tab) == ["177.4 m", "0.0 m"]
+}
+
+test "doing as the advice says levels the school" {
+  tab = open_school()
+  fling(tab, 200, -100, 150)
+  expect tab.is_visible("Whee, it's crooked! Fling a piece from the left.")
+  fling(tab, -200, -100, 150)
+  expect tab.is_visible("Level, but still too heavy. Fling more kites!")
+  expect gauges(tab) == ["23%", "0°"] and tab.texts(css(".ready dt")) == ["Tilt"]
+}
+
+test "the dashboard fits a phone" {
+  tab = open_school()
+  tab.resize(360, 700)
+  expect not tab.overflows_horizontally(css(".dashboard"))
+  expect not tab.overflows_horizontally(css(".panel"))
+}

@@ -1,0 +1,45 @@
+// What the page says about the scene.
+import ./rules/balance { Balance }
+import ./rules/flight { Phase }
+import ./world/blueprint { schoolhouse }
+import ./world/scene { Scene, Target }
+
+pub fn advice(scene: Scene, target: Target?) -> Text {
+  if scene.grip is some(grip) {
+    part = part_at(grip.knot)
+    return if grip.is_taut() { "Let go to fling {part}!" } else { "Now stretch {part}…" }
+  }
+
+  if target is some(:kite(knot)) { return "Click to reel this kite back into {part_at(knot)}." }
+  if scene.fleet.kites.is_empty() and scene.phase() == :parked {
+    return "Grab any part of the school, stretch it, and let go."
+  }
+
+  flight_advice(scene.phase(), scene.balance)
+}
+
+fn flight_advice(phase: Phase, balance: Balance) -> Text {
+  match phase {
+    :parked if balance.is_level() => "Level, but still too heavy. Fling more kites!"
+    :parked => "Whee, it's crooked! Fling a piece from the {low_side(balance)}."
+    :tearing => "Light and level. It's tearing loose!"
+    :climbing => "Up we go! Keep it level."
+    :stalled => "Too crooked to climb. Fling a piece from the {low_side(balance)}."
+    :sinking => "Too heavy to stay up. Down we float…"
+    :arrived => "Good morning, summer."
+  }
+}
+
+fn part_at(link: Int) -> Str { schoolhouse.links[link].part.label }
+
+fn low_side(balance: Balance) -> Str {
+  if balance.tilt > 0 { "right" } else { "left" }
+}
+
+pub fn tilt(balance: Balance) -> Text {
+  degrees = balance.tilt_degrees()
+  if degrees == 0 { "0°" } else { "{degrees}° {low_side(balance)}" }
+}
+
+// A link is a tenth of a meter long.
+pub fn meters(links: Int) -> Text { "{links / 10}.{links % 10} m" }
