@@ -1,6 +1,6 @@
 import test_tabs { wait }
 import ./helpers {
-  fling, has_kites, is_lit, open_school, point_at, screen_x, screen_y, stage, stretch,
+  color_at, fling, has_kites, is_lit, open_school, point_at, screen_x, screen_y, stage, stretch,
 }
 
 with test_tabs
@@ -49,4 +49,14 @@ test "a second finger can't steal or release the piece that the first is holding
   expect has_kites(tab, "0 kites") and is_lit(tab, -300, -300) and not is_lit(tab, 300, -300)
   tab.finger_up()
   expect has_kites(tab, "1 kite")
+}
+
+test "the child in the blue shirt is drawn sliding out of the doorway, downhill" {
+  tab = open_school()
+  expect color_at(tab, 0, -38).b > 200
+  fling(tab, -200, -100, 150)
+  wait(6s)
+
+  // The shirt has slid to (103, -41) in the room, and the room has turned by 8 degrees.
+  expect color_at(tab, 108, -76).b > 200 and color_at(tab, 5, -88).b < 150
 }

@@ -5,6 +5,7 @@ import ../world/geometry { Point, divide, line }
 import ../world/posture { Posture }
 import ../world/scene { Scene, Target }
 import ./brush { Pen, disc, fill_path, stroke, trace_path }
+import ./children
 import ./neon
 
 // The dark glass that the tube is mounted on. It has many corners so that it bends with the tube.
@@ -23,6 +24,7 @@ pub fn paint(pen: Pen, scene: Scene, posture: Posture) {
   fill_path(pen, backing.map(at => posture.place(at)), "rgb(27 12 52 / 0.93)")
   trace_path(pen, yard.map(at => posture.place(at)))
   stroke(pen, "#31205a", 8.0)
+  children.paint(pen, scene, posture)
   paint_gaps(pen, scene, posture)
   paint_standing(pen, scene, posture)
 }
