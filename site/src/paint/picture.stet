@@ -1,10 +1,12 @@
 // Paints one whole frame, from the back to the front.
 import browser
 import ../world/camera { Camera }
-import ./brush { Pen, copy_halved, fill_band, resize, scratch_pen }
+import ./brush { Pen, copy_halved, resize, scratch_pen }
 import ../world/scene { Scene, Target }
 import ./kites
 import ./school
+import ./town
+import ./weather
 
 // A glowing picture gains little from more pixels than this, and each one costs time.
 const most_pixels = 3_500_000.0
@@ -21,11 +23,12 @@ pub fn Easel.on(canvas: HTMLCanvasElement) -> Easel? {
 pub fn Easel.paint(self, scene: Scene, target: Target?) {
   (pen, camera, posture) = (@pen, scene.sky.camera, scene.posture())
   @aim(camera)
-  pen.fill_style = "#0a0820"
-  fill_band(pen, camera, camera.top(), camera.bottom())
+  weather.paint_sky(pen, camera)
+  town.paint(pen, scene.sky, scene.height)
   school.paint(pen, scene, posture)
   kites.paint(pen, scene, posture, target)
   school.paint_hand(pen, scene, posture, target)
+  weather.paint_rain(pen, scene.sky, scene.height)
   @bloom(0.9)
 }
 
