@@ -60,3 +60,10 @@ test "the child in the blue shirt is drawn sliding out of the doorway, downhill"
   // The shirt has slid to (103, -41) in the room, and the room has turned by 8 degrees.
   expect color_at(tab, 108, -76).b > 200 and color_at(tab, 5, -88).b < 150
 }
+
+test "the wet street mirrors the school" {
+  tab = open_school()
+
+  // The street is at 9, so this is the image of the blue shirt at -34.
+  expect color_at(tab, 0, 52).b > color_at(tab, 20, 52).b + 50
+}

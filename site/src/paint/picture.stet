@@ -5,6 +5,7 @@ import ./brush { Pen, copy_halved, resize, scratch_pen }
 import ../world/scene { Scene, Target }
 import ./kites
 import ./school
+import ./street
 import ./town
 import ./weather
 
@@ -27,6 +28,8 @@ pub fn Easel.paint(self, scene: Scene, target: Target?) {
   town.paint(pen, scene.sky, scene.height)
   school.paint(pen, scene, posture)
   kites.paint(pen, scene, posture, target)
+  street.paint(pen, @blurs[0], scene.sky, scene.height)
+  street.paint_threads(pen, scene, posture)
   school.paint_hand(pen, scene, posture, target)
   weather.paint_rain(pen, scene.sky, scene.height)
   @bloom(0.9)
