@@ -42,6 +42,7 @@ view Stage() {
     on.mount={await animate(element)}
     on.pointerdown={play.press(event)}
     on.pointermove={play.move(event)}
+    on.pointerleave={play.leave()}
     on.pointerup={play.release(event)}
     on.pointercancel={play.cancel(event)}
   ></canvas>

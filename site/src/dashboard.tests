@@ -1,5 +1,5 @@
 import test_tabs { BrowserTab, css, wait }
-import ./helpers { fling, open_school, stretch }
+import ./helpers { fling, open_school, point_at, stretch }
 
 with test_tabs
 
@@ -39,4 +39,14 @@ test "the dashboard fits a phone" {
   tab.resize(360, 700)
   expect not tab.overflows_horizontally(css(".dashboard"))
   expect not tab.overflows_horizontally(css(".panel"))
+}
+
+test "the offer to reel a kite in lasts only while the mouse is on it" {
+  tab = open_school()
+  fling(tab, 0, -282, -200)
+  wait(3s)
+  point_at(tab, 0, -575)
+  expect tab.is_visible("Click to reel this kite back into the clock.")
+  tab.hover("Reel all in")
+  expect tab.is_visible("Level, but still too heavy. Fling more kites!")
 }

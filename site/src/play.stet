@@ -9,8 +9,9 @@ const finger_reach = 36.0
 
 pub var scene = Scene()
 
-// What the mouse would take hold of.
-pub var target: Target? = none
+// Where the mouse is resting on the stage, and what it would take hold of there.
+var hover: Point? = none
+pub live target = if @hover is some(at) { target_at(at, mouse_reach) } else { none }
 
 // The pointer that holds the tube. Any other is ignored until it lets go.
 var holder: Int? = none
@@ -23,15 +24,14 @@ pub fn advance(ms: Int, camera: Camera) {
 
 fn place_of(event: PointerEvent) -> Point { @scene.sky.camera.to_stage(point(event.x, event.y)) }
 
-fn target_of(event: PointerEvent) -> Target? {
-  reach = if event.touch { finger_reach } else { mouse_reach }
-  @scene.target_at(place_of(event), reach / @scene.sky.camera.scale())
+fn target_at(at: Point, reach: F64) -> Target? {
+  @scene.target_at(at, reach / @scene.sky.camera.scale())
 }
 
 pub fn press(event: PointerEvent) {
   if event.button != 0 or @holder is not none { return }
-  @target = none
-  match target_of(event) {
+  @hover = none
+  match target_at(place_of(event), if event.touch { finger_reach } else { mouse_reach }) {
     some(:kite(knot)) => @scene.reel(knot)
     some(:link(link)) => {
       @scene.pinch(link, place_of(event))
@@ -45,9 +45,11 @@ pub fn move(event: PointerEvent) {
   if @holder == event.id {
     @scene.pull_to(place_of(event))
   } else if @scene.grip is none and not event.touch {
-    @target = target_of(event)
+    @hover = place_of(event)
   }
 }
+
+pub fn leave() { @hover = none }
 
 pub fn release(event: PointerEvent) {
   if @holder == event.id { let_go() }
@@ -67,10 +69,7 @@ pub fn drop_grip() {
   @scene.drop_grip()
 }
 
-pub fn reel_all() {
-  @target = none
-  @scene.reel_all()
-}
+pub fn reel_all() { @scene.reel_all() }
 
 // A button that's let go in another window is never reported.
 task drop_grip_on_blur {

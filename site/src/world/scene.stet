@@ -59,9 +59,10 @@ pub fn Scene.posture(self) -> Posture {
   Posture(@angle(), @looseness, tugs)
 }
 
+// The tube comes first, or a kite that's passing over it would be reeled in by mistake.
 pub fn Scene.target_at(self, at: Point, reach: F64) -> Target? {
-  if @fleet.kite_at(at, reach, @sky) is some(knot) { return :kite(knot) }
-  :link(try @link_near(at, reach))
+  if @link_near(at, reach) is some(link) { return :link(link) }
+  :kite(try @fleet.kite_at(at, reach, @sky))
 }
 
 // The standing link that's nearest to a point, if one is within reach.

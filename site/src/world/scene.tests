@@ -48,6 +48,12 @@ test "a kite on the left wall lifts it as forecast, and one on the right levels 
   expect scene.angle() == 0.0
 }
 
+test "a quick second pinch takes the tube, and not the kite that's just leaving" {
+  var scene = Scene()
+  _ = fling(edit scene, point(-100.0, -268.0), 88.0)
+  expect scene.target_at(point(-100.0, -180.0), 20.0) is some(:link(_))
+}
+
 type Move = pinch(u16) | pull(i16, i16) | fling(u16, i16, i16) | let_go | drop | reel(u8) | wait(u8)
 
 fn play(edit scene: Scene, move: Move) {
