@@ -37,6 +37,9 @@ canvas.pinching { cursor: grabbing; }
 }
 .banner p { margin: 0.7em 0 0; font-size: clamp(0.85rem, 2.2vh, 1.3rem); color: #cdbff5; }
 
+.banner.finale { inset: auto 1rem max(17vh, 5.5rem); transition-duration: 2s; }
+.banner.finale h2 { text-shadow: 0 0.04em 0.08em #7a1458, 0 0 0.4em #c2187a; }
+
 .dashboard {
   position: absolute;
   inset: auto 0.5rem max(0.75rem, env(safe-area-inset-bottom));
@@ -64,9 +67,10 @@ canvas.pinching { cursor: grabbing; }
 .ledger { display: grid; grid-template-columns: auto 3.7rem; gap: 0 0.4rem; }
 
 .gauges { display: flex; gap: 1.5rem; }
-.gauge { --tone: var(--pink); display: grid; grid-template-columns: auto 1fr; gap: 0.35rem; width: 9.5rem; }
+.gauge { --tone: var(--pink); display: grid; grid-template-columns: auto 1fr; gap: 0.35rem; width: 8.5rem; }
 .gauge.ready { --tone: var(--green); }
-.gauge .reading { font-weight: 700; color: var(--tone); }
+.gauge.height { --tone: #ffd36b; }
+.gauge .reading, .gauge .altitude { font-weight: 700; color: var(--tone); }
 .forecast .reading::before { content: "→ "; }
 .track { position: relative; grid-column: span 2; height: 0.5rem; border-radius: 1rem; background: #32245a; }
 .track > div { position: absolute; height: 100%; border-radius: 1rem; }
@@ -74,10 +78,11 @@ canvas.pinching { cursor: grabbing; }
 .level-zone { left: 50%; translate: -50%; outline: 1.5px solid var(--green); outline-offset: 3px; }
 .marble { width: 0.5rem; translate: -50%; scale: 1.3; }
 
-@media (max-width: 760px) {
+@media (max-width: 900px) {
   .advice { font-size: 1rem; }
   .panel { flex-wrap: wrap; justify-content: space-between; column-gap: 0; width: min(100%, 26rem); padding-inline: 1rem; }
   .gauges, .gauge { width: 100%; }
+  .gauges { gap: 0.8rem; }
 }
 
 @media (max-height: 520px) {

@@ -55,4 +55,7 @@ view Banners() {
     <h1>"The Schoolhouse Takes Off"</h1>
     <p>"Five in the morning, on the first day of summer."</p>
   </header>
+  <div class="banner finale" class.away={play.scene.phase() != :arrived}>
+    <h2>"School's out!"</h2>
+  </div>
 }

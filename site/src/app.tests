@@ -1,4 +1,4 @@
-import test_tabs { wait }
+import test_tabs { css, wait }
 import ./helpers {
   color_at, fling, has_kites, is_lit, open_school, point_at, screen_x, screen_y, stage, stretch,
 }
@@ -66,4 +66,24 @@ test "the wet street mirrors the school" {
 
   // The street is at 9, so this is the image of the blue shirt at -34.
   expect color_at(tab, 0, 52).b > color_at(tab, 20, 52).b + 50
+}
+
+test "a balanced fleet flies the school to the sunrise, and reeling it in lands it whole" {
+  set_time_limit(120s)
+  tab = open_school()
+  for (x, y) in [(-278, -56), (278, -56), (0, -282), (0, -110)] { fling(tab, x, y, 300) }
+  expect tab.is_visible("Light and level. It's tearing loose!")
+
+  // With 126% of the lift that it needs, it climbs at 18.6 meters a second once it's loose.
+  wait(12s)
+  expect tab.texts(css(".altitude")) == ["189 m"] and not tab.is_visible("School's out!")
+  expect not is_lit(tab, -250, -330)
+  wait(15s)
+  expect tab.texts(css(".altitude")) == ["400 m"] and tab.is_visible("School's out!")
+  expect is_lit(tab, -250, -330)
+
+  tab.click("Reel all in")
+  wait(11s)
+  expect tab.texts(css(".altitude")) == ["0 m"] and tab.is_visible("The Schoolhouse Takes Off")
+  expect is_lit(tab, -30, -312) and not is_lit(tab, -250, -330)
 }

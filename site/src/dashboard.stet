@@ -2,6 +2,7 @@
 import icons { Icon }
 import ./play
 import ./rules/balance { Balance, max_level_tilt, max_tilt }
+import ./rules/flight as flights { Flight, summit }
 import ./words
 
 pub view Dashboard() {
@@ -17,6 +18,7 @@ pub view Dashboard() {
       <dl class="gauges" class.forecast={@forecast is not none}>
         <LiftGauge balance={@shown}/>
         <TiltGauge balance={@shown}/>
+        <HeightGauge flight={play.scene.flight}/>
       </dl>
       <dl class="ledger">
         <dt>"School"</dt>
@@ -51,6 +53,16 @@ view TiltGauge(balance: Balance) {
     <dd class="track" aria-hidden="true">
       <div class="level-zone" style.width="{100 * max_level_tilt / max_tilt}%"></div>
       <div class="marble" style.left="{50 + 50 * balance.tilt / max_tilt}%"></div>
+    </dd>
+  </div>
+}
+
+view HeightGauge(flight: Flight) {
+  <div class="gauge height">
+    <dt>"Height"</dt>
+    <dd class="altitude">"{flight.meters()} m"</dd>
+    <dd class="track" aria-hidden="true">
+      <div class="filled" style.width="{100 * flight.altitude / summit}%"></div>
     </dd>
   </div>
 }

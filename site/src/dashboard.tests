@@ -16,7 +16,7 @@ test "the gauges forecast a fling, and the tube adds up before and after it" {
   expect gauges(tab) == ["11%", "8° right"] and ledger(tab) == ["177.4 m", "0.0 m"]
   tab.pointer_up()
   expect gauges(tab) == ["11%", "8° right"] and ledger(tab) == ["165.4 m", "12.0 m"]
-  expect tab.attribute(css(".filled"), "style") == "width: 11%;"
+  expect tab.attribute(css(".lift .filled"), "style") == "width: 11%;"
   expect tab.attribute(css(".marble"), "style") == "left: 72%;"
   expect tab.count(css(".ready")) == 0
 

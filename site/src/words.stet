@@ -26,7 +26,7 @@ fn flight_advice(phase: Phase, balance: Balance) -> Text {
     :climbing => "Up we go! Keep it level."
     :stalled => "Too crooked to climb. Fling a piece from the {low_side(balance)}."
     :sinking => "Too heavy to stay up. Down we float…"
-    :arrived => "Good morning, summer."
+    :arrived => "Good morning, summer. Reel the kites in to float home."
   }
 }
 

@@ -24,7 +24,8 @@ pub fn paint_tube(pen: Pen, first_link: Int, joints: [Point], is_loose: Bool) {
 }
 
 pub fn stroke_neon(pen: Pen, hue: Int, width: F64 = 5.0) {
-  stroke(pen, "hsl({hue} 100% 50% / 0.17)", width * 2.4)
+  // This deep shade is a glow at night, and an outline against the sun.
+  stroke(pen, "hsl({hue} 100% 20% / 0.6)", width * 1.9)
   stroke(pen, "hsl({hue} 100% 58%)", width)
   stroke(pen, "hsl({hue} 100% 91%)", width * 0.36)
 }

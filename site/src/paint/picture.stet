@@ -3,11 +3,13 @@ import browser
 import ../world/camera { Camera }
 import ./brush { Pen, copy_halved, resize, scratch_pen }
 import ../world/scene { Scene, Target }
+import ./clouds
 import ./kites
+import ./rain
 import ./school
 import ./street
+import ./sunrise
 import ./town
-import ./weather
 
 // A glowing picture gains little from more pixels than this, and each one costs time.
 const most_pixels = 3_500_000.0
@@ -24,15 +26,17 @@ pub fn Easel.on(canvas: HTMLCanvasElement) -> Easel? {
 pub fn Easel.paint(self, scene: Scene, target: Target?) {
   (pen, camera, posture) = (@pen, scene.sky.camera, scene.posture())
   @aim(camera)
-  weather.paint_sky(pen, camera)
+  sunrise.paint(pen, scene.sky, scene.height)
   town.paint(pen, scene.sky, scene.height)
+  clouds.paint_far(pen, scene.sky, scene.height)
   school.paint(pen, scene, posture)
   kites.paint(pen, scene, posture, target)
   street.paint(pen, @blurs[0], scene.sky, scene.height)
   street.paint_threads(pen, scene, posture)
+  clouds.paint_near(pen, scene.sky, scene.height)
   school.paint_hand(pen, scene, posture, target)
-  weather.paint_rain(pen, scene.sky, scene.height)
-  @bloom(0.9)
+  rain.paint(pen, scene.sky, scene.height)
+  @bloom(1.0 - 0.85 * sunrise.daylight(scene.height))
 }
 
 // Sizes the canvas for the window, and has the pen draw in the stage's units.
@@ -54,7 +58,7 @@ fn Easel.bloom(self, strength: F64) {
     copy_halved(if i == 0 { @pen } else { @blurs[i - 1] }, blur)
 
     // Multiplying a picture by itself leaves only its bright parts.
-    if i == 1 { overlay(blur, blur, :multiply, 1.0) }
+    if i <= 1 { overlay(blur, blur, :multiply, 1.0) }
   }
 
   for i in reverse 3..@blurs.size { overlay(@blurs[i], @blurs[i - 1], :lighter, 1.0) }

@@ -10,8 +10,8 @@ import ./brush { Pen, copy_halved, disc, fill_band, scatter, stroke, trace_path 
 import ./neon
 
 // The street lies just under the yard.
-const curb = 9.0
-const ripple_depth = 4.0
+pub const curb = 9.0
+const ripple_depth = 3.0
 
 // `mirror` is a scratch canvas.
 pub fn paint(pen: Pen, mirror: Pen, sky: Sky, height: F64) {

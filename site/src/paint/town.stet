@@ -5,8 +5,10 @@ import ../world/geometry { point }
 import ../world/sky { Sky }
 import ./brush { Pen, disc, rgb, scatter }
 import ./signs { Sign }
+import ./street
 
 const tower_width = 160.0
+const mast_height = 130.0
 const tower_spacing = 172.0
 
 // The towers stand on alternate sides of the school, from the nearest outward.
@@ -60,6 +62,7 @@ pub fn paint(pen: Pen, sky: Sky, height: F64) {
   // In a narrow window the towers crowd in behind the yard, so that their signs can still be seen.
   nearest = (sky.camera.right() - 100.0).clamp(300.0, 510.0)
   for i, tower in reverse towers {
+    if height - tower.height - mast_height > sky.camera.bottom() { continue }
     side = if i % 2 == 0 { -1.0 } else { 1.0 }
     pen.save()
     pen.translate(side * (nearest + F64(i / 2) * tower_spacing), height)
@@ -74,7 +77,7 @@ fn paint_skyline(pen: Pen, camera: Camera, ground: F64, salt: Int, color: Str) {
     (left, top) = (F64(i) * 84.0, ground - 150.0 - 300.0 * scatter(i, salt))
     if top > camera.bottom() { continue }
     pen.fill_style = color
-    pen.fill_rect(left, top, 78, camera.bottom() - top)
+    pen.fill_rect(left, top, 85, camera.bottom() - top)
     pen.fill_rect(left + 20.0, top - 18.0, 40.0 * scatter(i, salt + 5), 20)
     pen.fill_style = "rgb(255 190 130 / 0.2)"
     for lit in 0..14 {
@@ -87,12 +90,12 @@ fn paint_skyline(pen: Pen, camera: Camera, ground: F64, salt: Int, color: Str) {
 fn paint_tower(pen: Pen, tower: Tower, salt: Int, seconds: F64) {
   left = -tower_width / 2.0
   pen.fill_style = "#0b0720"
-  pen.fill_rect(left, -tower.height, tower_width, tower.height)
+  pen.fill_rect(left, -tower.height, tower_width, tower.height + street.curb)
   pen.fill_rect(left - 6.0, -tower.height, tower_width + 12.0, 10)
-  pen.fill_rect(-2, -tower.height - 130.0, 4, 130)
+  pen.fill_rect(-2, -tower.height - mast_height, 4, mast_height)
   disc(
     pen,
-    point(0.0, -tower.height - 130.0),
+    point(0.0, -tower.height - mast_height),
     4.0,
     rgb(0xff4050).css(opacity: 0.6 + 0.4 * (seconds * 2.0).sin()),
   )

@@ -1,22 +1,10 @@
-// Paints the sky, and the rain that falls from it.
+// Paints the rain, which slants with the wind and thins out inside the clouds.
 import browser
-import ../world/camera { Camera }
 import ../world/geometry { ease, mix }
 import ../world/sky { Sky }
-import ./brush { Pen, fill_band, rgb, scatter, stroke }
+import ./brush { Pen, scatter, stroke }
 
-// The sky's colors, from the top of the window to the bottom.
-const night = [0x07061c, 0x140c38, 0x35185a, 0x5a2266, 0x5a2266]
-
-pub fn paint_sky(pen: Pen, camera: Camera) {
-  shades = pen.create_linear_gradient(0, camera.top(), 0, camera.bottom())
-  for i, color in night { shades.add_color_stop(F64(i) / 4.0, rgb(color).css()) }
-  pen.fill_style = shades
-  fill_band(pen, camera, camera.top() - 1.0, camera.bottom() + 1.0)
-}
-
-// The rain slants with the wind, and thins out inside the clouds.
-pub fn paint_rain(pen: Pen, sky: Sky, height: F64) {
+pub fn paint(pen: Pen, sky: Sky, height: F64) {
   camera = sky.camera
   (width, depth) = (2.0 * camera.right(), camera.bottom() - camera.top())
   drops = (260.0 * (1.0 - ease(height, 2200.0, 2900.0))).to_int_clamped()
