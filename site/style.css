@@ -38,7 +38,7 @@ canvas.pinching { cursor: grabbing; }
 .banner p { margin: 0.7em 0 0; font-size: clamp(0.85rem, 2.2vh, 1.3rem); color: #cdbff5; }
 
 .banner.finale { inset: auto 1rem max(17vh, 5.5rem); transition-duration: 2s; }
-.banner.finale h2 { text-shadow: 0 0.04em 0.08em #7a1458, 0 0 0.4em #c2187a; }
+.banner.finale h2 { color: #47155c; text-shadow: 0 0 0.15em #fff2c8, 0 0 0.6em #fff2c8; }
 
 .dashboard {
   position: absolute;

@@ -26,7 +26,7 @@ pub fn paint_far(pen: Pen, sky: Sky, height: F64) {
 
 pub fn paint_near(pen: Pen, sky: Sky, height: F64) {
   for i, bank in near_banks {
-    paint_bank(pen, sky, bank, height - bank.height, 20 + i, 0.72)
+    paint_bank(pen, sky, bank, height - bank.height, 20 + i, 0.62)
   }
 }
 
@@ -35,9 +35,10 @@ fn paint_bank(pen: Pen, sky: Sky, bank: Bank, y: F64, salt: Int, opacity: F64) {
   if top > sky.camera.bottom() or bottom < sky.camera.top() { return }
   trace_puffs(pen, sky, bank.puff, y, salt)
   pen.rect(-sky.camera.right(), y, 2.0 * sky.camera.right(), bottom - y)
+  crest = color_at(bank.height + 120.0).toward(rgb(0xffe0e8), 0.13)
   shadow = color_at(bank.height - 330.0)
   shades = pen.create_linear_gradient(0, top, 0, bottom)
-  shades.add_color_stop(0.05, color_at(bank.height + 90.0).css(opacity: opacity))
+  shades.add_color_stop(0.05, crest.css(opacity: opacity))
   shades.add_color_stop(0.6, shadow.css(opacity: opacity.powi(3)))
   shades.add_color_stop(1, shadow.css(opacity: 0.0))
   pen.fill_style = shades

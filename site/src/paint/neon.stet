@@ -1,6 +1,6 @@
 // Paints a length of the tube. Each link keeps its own color, whether it's in a wall or in a kite.
 import browser
-import ../world/blueprint { schoolhouse }
+import ../world/blueprint { Link, schoolhouse }
 import ../world/geometry { Point }
 import ./brush { Pen, stroke, trace_path }
 
@@ -11,7 +11,7 @@ pub fn paint_tube(pen: Pen, first_link: Int, joints: [Point], is_loose: Bool) {
   var from = 0
   for to in 1..=links.size {
     link = links[from]
-    if to < links.size and links[to] == link { continue }
+    if to < links.size and look_alike(links[to], link, is_loose) { continue }
     trace_path(pen, joints[from..=to])
     if link.is_lit or is_loose {
       stroke_neon(pen, link.part.hue)
@@ -21,6 +21,10 @@ pub fn paint_tube(pen: Pen, first_link: Int, joints: [Point], is_loose: Bool) {
 
     from = to
   }
+}
+
+fn look_alike(a: Link, b: Link, is_loose: Bool) -> Bool {
+  a.part == b.part and (is_loose or a.is_lit == b.is_lit)
 }
 
 pub fn stroke_neon(pen: Pen, hue: Int, width: F64 = 5.0) {

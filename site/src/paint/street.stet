@@ -23,6 +23,8 @@ pub fn paint(pen: Pen, mirror: Pen, sky: Sky, height: F64) {
   asphalt.add_color_stop(1, "rgb(6 5 22 / 0.86)")
   pen.fill_style = asphalt
   fill_band(pen, camera, top, camera.bottom() + 1.0)
+  pen.fill_style = "rgb(170 140 255 / 0.22)"
+  fill_band(pen, camera, top, top + 1.5)
   paint_splashes(pen, sky, top)
 }
 
@@ -70,7 +72,7 @@ pub fn paint_threads(pen: Pen, scene: Scene, posture: Posture) {
   for link in 0..schoolhouse.links.size by 5 {
     if schoolhouse.joints[link].y < -1.0 { continue }
     top = posture.joint(link) + point(0.0, curb)
-    foot = point(schoolhouse.joints[link].x, scene.height + curb)
+    foot = point(top.x, 2.0 * (scene.height + curb) - top.y)
     gap = foot.y - top.y
     strain = (scene.height + 60.0 * scene.looseness) / mix(45.0, 190.0, scatter(link, 31))
     if gap < 4.0 or strain > 1.4 { continue }
@@ -78,10 +80,10 @@ pub fn paint_threads(pen: Pen, scene: Scene, posture: Posture) {
     waist = top.toward(foot, 0.5)
       + point(4.0 * strain * (scene.sky.seconds * 24.0 + F64(link)).sin(), 0.0)
     hue = schoolhouse.links[link].part.hue
-    pen.global_alpha = mix(0.3, 1.0, scene.looseness)
+    pen.global_alpha = mix(0.22, 1.0, scene.looseness)
     for end in [top, foot] {
       trace_path(pen, [end, end.toward(waist, left)])
-      neon.stroke_neon(pen, hue, width: max(3.0 - gap / 60.0, 1.2))
+      neon.stroke_neon(pen, hue, width: max(4.0 - gap / 110.0, 1.8))
       if strain > 1.0 { disc(pen, end.toward(waist, left), 4.5 * left, "white") }
     }
   }

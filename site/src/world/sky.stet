@@ -10,7 +10,7 @@ pub data Perch { across: F64, up: F64 }
 pub data Sky { camera: Camera = Camera {}, seconds: F64 = 0.0 }
 
 const margin = 95.0
-const elbow_room = 210.0
+const elbow_room = 190.0
 
 // The wind gusts, and now and then turns. It's from -1 to 1, and positive when it blows to the
 // right.
@@ -21,7 +21,7 @@ pub fn Sky.wind(self) -> F64 {
 // Perches lie in an arch over the schoolhouse.
 pub fn Sky.place(self, perch: Perch) -> Point {
   x = perch.across * min(@camera.right() - margin, 640.0)
-  lowest = mix(550.0, 330.0, ease(x.abs(), 60.0, 560.0))
+  lowest = mix(560.0, 400.0, ease(x.abs(), 60.0, 560.0))
   highest = min(-@camera.top() - margin, 900.0)
   point(x, -mix(lowest, highest, perch.up))
 }
