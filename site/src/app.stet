@@ -1,5 +1,7 @@
 import browser
+import widgets/tooltips
 import ./dashboard { Dashboard }
+import ./keys
 import ./paint/picture { Easel }
 import ./play
 import ./world/camera { Camera }
@@ -23,10 +25,12 @@ fn camera_for(canvas: HTMLCanvasElement) -> Camera {
 }
 
 view Page() {
-  <main class="dark">
+  <main class="dark" on.keydown={keys.press(event)}>
     <Stage/>
     <Banners/>
     <Dashboard/>
+    <keys.Help/>
+    <tooltips.Tooltips/>
   </main>
 }
 

@@ -1,5 +1,6 @@
 // The gauges, the advice and the buttons along the bottom of the window.
 import icons { Icon }
+import ./keys
 import ./play
 import ./rules/balance { Balance, max_level_tilt, max_tilt }
 import ./rules/flight as flights { Flight, summit }
@@ -26,11 +27,7 @@ pub view Dashboard() {
         <dt>"Kites"</dt>
         <dd>{words.meters(@flying)}</dd>
       </dl>
-      <div class="controls">
-        <button class="ghost" disabled={@flying == 0} on.click={play.reel_all()}>
-          <Icon name={icons.rotate_ccw}/>"Reel all in"
-        </button>
-      </div>
+      <Controls/>
     </div>
   </div>
 }
@@ -64,5 +61,16 @@ view HeightGauge(flight: Flight) {
     <dd class="track" aria-hidden="true">
       <div class="filled" style.width="{100 * flight.altitude / summit}%"></div>
     </dd>
+  </div>
+}
+
+view Controls() {
+  <div class="controls">
+    <button class="ghost" disabled={play.scene.fleet.kites.is_empty()} on.click={play.reel_all()}>
+      <Icon name={icons.rotate_ccw}/>"Reel all in"
+    </button>
+    <button class="ghost icon" aria-label="Help" data-tip="How to play" on.click={keys.open_help()}>
+      <Icon name={icons.circle_question_mark}/>
+    </button>
   </div>
 }

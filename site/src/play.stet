@@ -1,4 +1,5 @@
 // The page's state, and what a person can do to it.
+import ./world/blueprint { Part }
 import ./world/camera { Camera }
 import ./world/geometry { Point, point }
 import ./world/scene as scenes { Scene, Target }
@@ -6,6 +7,8 @@ import ./world/scene as scenes { Scene, Target }
 // How near a pointer has to come to something, in pixels.
 const mouse_reach = 26.0
 const finger_reach = 36.0
+
+const stretch_per_key = Point { y: 55.0 }
 
 pub var scene = Scene()
 
@@ -15,6 +18,9 @@ pub live target = if @hover is some(at) { target_at(at, mouse_reach) } else { no
 
 // The pointer that holds the tube. Any other is ignored until it lets go.
 var holder: Int? = none
+
+// The part that the arrow keys last pinched.
+var part = Part.word
 
 pub fn advance(ms: Int, camera: Camera) {
   @scene.sky.camera = camera
@@ -31,6 +37,7 @@ fn target_at(at: Point, reach: F64) -> Target? {
 pub fn press(event: PointerEvent) {
   if event.button != 0 or @holder is not none { return }
   @hover = none
+  @scene.drop_grip()
   match target_at(place_of(event), if event.touch { finger_reach } else { mouse_reach }) {
     some(:kite(knot)) => @scene.reel(knot)
     some(:link(link)) => {
@@ -67,6 +74,31 @@ fn let_go() {
 pub fn drop_grip() {
   @holder = none
   @scene.drop_grip()
+}
+
+// Goes left or right to the next part that's still standing.
+pub fn pinch_next_part(direction: Int) {
+  if @holder is not none { return }
+  @hover = none
+  for _ in Part.all {
+    @part = Part.all[(Int(@part) + direction).floor_mod(Part.all.size)]
+    if @scene.pinch_part(@part) { return }
+  }
+}
+
+pub fn stretch_by_key() {
+  if @holder is not none { return }
+  if @scene.grip is none { pinch_next_part(1) }
+  if @scene.grip is some(grip) { @scene.pull_to(grip.hand + stretch_per_key) }
+}
+
+pub fn fling_by_key() {
+  if @holder is none { let_go() }
+}
+
+pub fn reel_newest() {
+  newest = @scene.fleet.kites.last_where(kite => kite.is_flying()) else return
+  @scene.reel(newest.piece.knot)
 }
 
 pub fn reel_all() { @scene.reel_all() }

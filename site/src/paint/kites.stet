@@ -1,7 +1,7 @@
 // Paints the kites, and the strings that tie them to their knots.
 import browser
 import ../world/blueprint { schoolhouse }
-import ../world/geometry { Point, mix, point }
+import ../world/geometry { Point, middle_of, mix, point }
 import ../world/kite { Kite }
 import ../world/posture { Posture }
 import ../world/scene { Scene, Target }
@@ -22,10 +22,6 @@ pub fn paint(pen: Pen, scene: Scene, posture: Posture, target: Target?) {
     paint_sail(pen, kite, outline, is_chosen)
     neon.paint_tube(pen, piece.from, joints, true)
   }
-}
-
-fn middle_of(joints: [Point]) -> Point {
-  point(joints.sum(joint => joint.x), joints.sum(joint => joint.y)) / F64(joints.size)
 }
 
 // A string is pale at night, and dark against the sun.

@@ -42,6 +42,10 @@ pub fn ring(center: Point, start: F64, radius: fn(F64) -> F64) -> List<Point> {
   })
 }
 
+pub fn middle_of(points: [Point]) -> Point {
+  point(points.sum(at => at.x), points.sum(at => at.y)) / F64(points.size)
+}
+
 pub fn length_of(path: [Point]) -> F64 {
   var length = 0.0
   for i in 1..path.size { length += path[i - 1].distance_to(path[i]) }

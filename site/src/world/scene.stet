@@ -4,9 +4,9 @@ import ../rules/classroom { Classroom }
 import ../rules/flight { Flight, Phase }
 import ../rules/tube { Piece }
 import ../rules/wobble { StepMs, Wobble, max_step_ms }
-import ./blueprint { arms, schoolhouse }
+import ./blueprint { Link, Part, arms, schoolhouse }
 import ./fleet { Fleet }
-import ./geometry { Point, mix, point }
+import ./geometry { Point, middle_of, mix, point }
 import ./grip { Grip }
 import ./kite { Throw }
 import ./posture { Posture, Tug }
@@ -83,6 +83,19 @@ fn Scene.link_near(self, at: Point, reach: F64) -> Int? {
 
 pub fn Scene.pinch(edit self, knot: Int, hand: Point) {
   if @fleet.tube.is_standing(knot) { @grip = Grip { knot, start: hand, hand } }
+}
+
+// Pinches what's left of a part, near its middle. Returns false if it has all gone.
+pub fn Scene.pinch_part(edit self, part: Part) -> Bool {
+  var left = List<Int>()
+  for i, link in schoolhouse.links {
+    if link == (Link { part, is_lit: true }) and @fleet.tube.is_standing(i) { left.push(i) }
+  }
+
+  middle = middle_of(left.map(link => schoolhouse.joints[link]))
+  knot = left.min_by(link => schoolhouse.joints[link].distance_to(middle)) else return false
+  @pinch(knot, @posture().joint(knot))
+  true
 }
 
 pub fn Scene.pull_to(edit self, hand: Point) {

@@ -1,0 +1,57 @@
+// Playing by the keyboard, and the help that lists its keys.
+import widgets/dialog
+import widgets/shortcuts { Command }
+import ./play
+
+type Action = previous_part | next_part | stretch | fling | drop | reel_newest | reel_all | help
+
+const commands = [
+  Command { id: Action.previous_part, label: "Pinch a part to the left", keys: "left" },
+  Command { id: Action.next_part, label: "Pinch a part to the right", keys: "right" },
+  Command { id: Action.stretch, label: "Stretch it further", keys: "down" },
+  Command { id: Action.fling, label: "Fling it", keys: "up" },
+  Command { id: Action.drop, label: "Put it back", keys: "escape" },
+  Command { id: Action.reel_newest, label: "Reel in the newest kite", keys: "backspace" },
+  Command { id: Action.reel_all, label: "Reel in every kite", keys: "r" },
+  Command { id: Action.help, label: "Show this help", keys: "?" },
+]
+
+var listener = shortcuts.Listener()
+var is_help_open = false
+
+pub fn press(event: KeyEvent) {
+  chosen = @listener.press(event, commands) else return
+  match chosen {
+    :previous_part => play.pinch_next_part(-1)
+    :next_part => play.pinch_next_part(1)
+    :stretch => play.stretch_by_key()
+    :fling => play.fling_by_key()
+    :drop => play.drop_grip()
+    :reel_newest => play.reel_newest()
+    :reel_all => play.reel_all()
+    :help => open_help()
+  }
+}
+
+pub fn open_help() {
+  play.drop_grip()
+  @is_help_open = true
+}
+
+pub view Help() {
+  if @is_help_open {
+    <dialog.Dialog aria-label="How to play" class="help" on.close={@is_help_open = false}>
+      <h2>"How to fly a school"</h2>
+      <p>
+        "Drag any part of the tube and let go. The further you stretch it, the larger the kite. "
+        "Click or tap a kite to reel it back in."
+      </p>
+      <p>
+        "Each kite lifts at its knot, so one that's tied far out tips the school most. "
+        "To fly, reach 100% lift with no more than 3° of tilt."
+      </p>
+      <shortcuts.Sheet commands={commands}/>
+      <footer><button class="primary" on.click={@is_help_open = false}>"Got it"</button></footer>
+    </dialog.Dialog>
+  }
+}
