@@ -4,6 +4,7 @@ import ./keys
 import ./play
 import ./rules/balance { Balance, max_level_tilt, max_tilt }
 import ./rules/flight as flights { Flight, summit }
+import ./sound
 import ./words
 
 pub view Dashboard() {
@@ -65,9 +66,19 @@ view HeightGauge(flight: Flight) {
 }
 
 view Controls() {
+  live sound_label = if sound.is_on { "Mute" } else { "Unmute" }
+
   <div class="controls">
     <button class="ghost" disabled={play.scene.fleet.kites.is_empty()} on.click={play.reel_all()}>
       <Icon name={icons.rotate_ccw}/>"Reel all in"
+    </button>
+    <button
+      class="ghost icon"
+      aria-label={@sound_label}
+      data-tip={@sound_label}
+      on.click={sound.toggle()}
+    >
+      <Icon name={if sound.is_on { icons.volume_2 } else { icons.volume_x }}/>
     </button>
     <button class="ghost icon" aria-label="Help" data-tip="How to play" on.click={keys.open_help()}>
       <Icon name={icons.circle_question_mark}/>

@@ -50,3 +50,13 @@ test "the offer to reel a kite in lasts only while the mouse is on it" {
   tab.hover("Reel all in")
   expect tab.is_visible("Level, but still too heavy. Fling more kites!")
 }
+
+test "kites fly with the sound on, off, and on again" {
+  tab = open_school()
+  fling(tab, 0, -282, 50)
+  tab.click("Mute")
+  fling(tab, -200, -100, 50)
+  tab.click("Unmute")
+  fling(tab, 200, -100, 50)
+  expect ledger(tab) == ["165.4 m", "12.0 m"]
+}

@@ -1,4 +1,5 @@
 // The page's state, and what a person can do to it.
+import ./sound
 import ./world/blueprint { Part }
 import ./world/camera { Camera }
 import ./world/geometry { Point, point }
@@ -8,6 +9,7 @@ import ./world/scene as scenes { Scene, Target }
 const mouse_reach = 26.0
 const finger_reach = 36.0
 
+const links_per_creak = 20
 const stretch_per_key = Point { y: 55.0 }
 
 pub var scene = Scene()
@@ -25,7 +27,10 @@ var part = Part.word
 pub fn advance(ms: Int, camera: Camera) {
   @scene.sky.camera = camera
   @scene.sky.seconds += F64(ms) / 1000.0
+  (was_loose, was_at_summit) = (@scene.flight.is_loose(), @scene.phase() == :arrived)
   @scene.advance(ms)
+  if @scene.flight.is_loose() and not was_loose { sound.school_bell() }
+  if @scene.phase() == :arrived and not was_at_summit { sound.sunrise() }
 }
 
 fn place_of(event: PointerEvent) -> Point { @scene.sky.camera.to_stage(point(event.x, event.y)) }
@@ -39,7 +44,7 @@ pub fn press(event: PointerEvent) {
   @hover = none
   @scene.drop_grip()
   match target_at(place_of(event), if event.touch { finger_reach } else { mouse_reach }) {
-    some(:kite(knot)) => @scene.reel(knot)
+    some(:kite(knot)) => reel(knot)
     some(:link(link)) => {
       @scene.pinch(link, place_of(event))
       @holder = event.id
@@ -50,7 +55,7 @@ pub fn press(event: PointerEvent) {
 
 pub fn move(event: PointerEvent) {
   if @holder == event.id {
-    @scene.pull_to(place_of(event))
+    pull_to(place_of(event))
   } else if @scene.grip is none and not event.touch {
     @hover = place_of(event)
   }
@@ -66,9 +71,17 @@ pub fn cancel(event: PointerEvent) {
   if @holder == event.id { drop_grip() }
 }
 
+fn links_held() -> Int { @scene.held_piece()?.size() else 0 }
+
+fn pull_to(hand: Point) {
+  before = links_held()
+  @scene.pull_to(hand)
+  if links_held() / links_per_creak != before / links_per_creak { sound.creak(links_held()) }
+}
+
 fn let_go() {
   @holder = none
-  _ = @scene.let_go()
+  if @scene.let_go() is some(piece) { sound.twang(piece.size()) }
 }
 
 pub fn drop_grip() {
@@ -89,19 +102,27 @@ pub fn pinch_next_part(direction: Int) {
 pub fn stretch_by_key() {
   if @holder is not none { return }
   if @scene.grip is none { pinch_next_part(1) }
-  if @scene.grip is some(grip) { @scene.pull_to(grip.hand + stretch_per_key) }
+  if @scene.grip is some(grip) { pull_to(grip.hand + stretch_per_key) }
 }
 
 pub fn fling_by_key() {
   if @holder is none { let_go() }
 }
 
-pub fn reel_newest() {
-  newest = @scene.fleet.kites.last_where(kite => kite.is_flying()) else return
-  @scene.reel(newest.piece.knot)
+fn reel(knot: Int) {
+  @scene.reel(knot)
+  sound.reel()
 }
 
-pub fn reel_all() { @scene.reel_all() }
+pub fn reel_newest() {
+  newest = @scene.fleet.kites.last_where(kite => kite.is_flying()) else return
+  reel(newest.piece.knot)
+}
+
+pub fn reel_all() {
+  if @scene.fleet.kites.any(kite => kite.is_flying()) { sound.reel() }
+  @scene.reel_all()
+}
 
 // A button that's let go in another window is never reported.
 task drop_grip_on_blur {
