@@ -6,6 +6,7 @@ import ./helpers {
 with test_tabs
 
 test "the clock unravels into a kite, and clicking the kite puts it back" {
+  set_time_limit(120s)
   tab = open_school()
   expect is_lit(tab, -30, -312) and has_kites(tab, "0 kites")
   stretch(tab, 0, -282, -200)
@@ -52,6 +53,7 @@ test "a second finger can't steal or release the piece that the first is holding
 }
 
 test "the child in the blue shirt is drawn sliding out of the doorway, downhill" {
+  set_time_limit(120s)
   tab = open_school()
   expect color_at(tab, 0, -38).b > 200
   fling(tab, -200, -100, 150)

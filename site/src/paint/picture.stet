@@ -4,6 +4,7 @@ import ../world/camera { Camera }
 import ./brush { Pen, copy_halved, resize, scratch_pen }
 import ../world/scene { Scene, Target }
 import ./clouds
+import ./homework
 import ./kites
 import ./rain
 import ./school
@@ -31,6 +32,7 @@ pub fn Easel.paint(self, scene: Scene, target: Target?) {
   clouds.paint_far(pen, scene.sky, scene.height)
   school.paint(pen, scene, posture)
   kites.paint(pen, scene, posture, target)
+  homework.paint(pen, scene, posture)
   street.paint(pen, @blurs[0], scene.sky, scene.height)
   street.paint_threads(pen, scene, posture)
   clouds.paint_near(pen, scene.sky, scene.height)
