@@ -89,3 +89,13 @@ test "a balanced fleet flies the school to the sunrise, and reeling it in lands 
   expect tab.texts(css(".altitude")) == ["0 m"] and tab.is_visible("The Schoolhouse Takes Off")
   expect is_lit(tab, -30, -312) and not is_lit(tab, -250, -330)
 }
+
+test "the street ripples, unless the person has asked for less motion" {
+  is_reduced = each(false, true)
+  tab = open_school()
+  tab.set_reduced_motion(is_reduced)
+  wait(500ms)
+  before = List.filled_by(8, i => color_at(tab, -300 + 3 * i, 50))
+  wait(500ms)
+  expect (before == List.filled_by(8, i => color_at(tab, -300 + 3 * i, 50))) == is_reduced
+}

@@ -26,7 +26,12 @@ var part = Part.word
 
 pub fn advance(ms: Int, camera: Camera) {
   @scene.sky.camera = camera
-  @scene.sky.seconds += F64(ms) / 1000.0
+
+  // Stopping the sky's clock stills the rain, the wind and the flickering signs.
+  if not Window.matches_media("(prefers-reduced-motion: reduce)") {
+    @scene.sky.seconds += F64(ms) / 1000.0
+  }
+
   (was_loose, was_at_summit) = (@scene.flight.is_loose(), @scene.phase() == :arrived)
   @scene.advance(ms)
   if @scene.flight.is_loose() and not was_loose { sound.school_bell() }
