@@ -28,7 +28,9 @@ test "the gauges forecast a fling, and the tube adds up before and after it" {
 test "doing as the advice says levels the school" {
   tab = open_school()
   fling(tab, 200, -100, 150)
-  expect tab.is_visible("Whee, it's crooked! Fling a piece from the left.")
+  expect tab.is_visible(
+    "Whee, it's crooked! Fling from the left, or reel in a kite tied on the right."
+  )
   fling(tab, -200, -100, 150)
   expect tab.is_visible("Level, but still too heavy. Fling more kites!")
   expect gauges(tab) == ["23%", "0°"] and tab.texts(css(".ready dt")) == ["Tilt"]

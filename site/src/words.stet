@@ -21,19 +21,28 @@ pub fn advice(scene: Scene, target: Target?) -> Text {
 fn flight_advice(phase: Phase, balance: Balance) -> Text {
   match phase {
     :parked if balance.is_level() => "Level, but still too heavy. Fling more kites!"
-    :parked => "Whee, it's crooked! Fling a piece from the {low_side(balance)}."
+    :parked => "Whee, it's crooked! {remedy(balance)}"
     :tearing => "Light and level. It's tearing loose!"
     :climbing => "Up we go! Keep it level."
-    :stalled => "Too crooked to climb. Fling a piece from the {low_side(balance)}."
+    :stalled => "Too crooked to climb. {remedy(balance)}"
     :sinking => "Too heavy to stay up. Down we float…"
     :arrived => "Good morning, summer. Reel the kites in to float home."
   }
+}
+
+// There may be no tube left on the low side, so this gives both ways to level the school.
+fn remedy(balance: Balance) -> Text {
+  "Fling from the {low_side(balance)}, or reel in a kite tied on the {high_side(balance)}."
 }
 
 fn part_at(link: Int) -> Str { schoolhouse.links[link].part.label }
 
 fn low_side(balance: Balance) -> Str {
   if balance.tilt > 0 { "right" } else { "left" }
+}
+
+fn high_side(balance: Balance) -> Str {
+  if balance.tilt > 0 { "left" } else { "right" }
 }
 
 pub fn tilt(balance: Balance) -> Text {

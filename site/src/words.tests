@@ -1,6 +1,7 @@
 test "the advice names the side that hangs low" {
   right_low = Balance { lift: 0, weight: 1, tilt: 800 }
-  expect flight_advice(:parked, right_low).ends_with("from the right.")
+  expect flight_advice(:parked, right_low)
+    .ends_with("from the right, or reel in a kite tied on the left.")
   expect flight_advice(:stalled, Balance { ..right_low, tilt: -800 }).contains("from the left")
 }
 
