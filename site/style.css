@@ -26,7 +26,7 @@ canvas.pinching { cursor: grabbing; }
   transition: opacity 0.8s, visibility 0.8s;
 }
 .banner.away { opacity: 0; visibility: hidden; }
-.banner h1, .banner h2 {
+.banner h1, .finale {
   margin: 0;
   font-size: clamp(1.5rem, min(9vw, 7vh), 4.5rem);
   font-weight: 700;
@@ -37,8 +37,11 @@ canvas.pinching { cursor: grabbing; }
 }
 .banner p { margin: 0.7em 0 0; font-size: clamp(0.85rem, 2.2vh, 1.3rem); color: #cdbff5; }
 
-.banner.finale { inset: auto 1rem max(17vh, 5.5rem); transition-duration: 2s; }
-.banner.finale h2 { color: #47155c; text-shadow: 0 0 0.15em #fff2c8, 0 0 0.6em #fff2c8; }
+.finale { color: #47155c; text-shadow: 0 0 0.15em #fff2c8, 0 0 0.6em #fff2c8; animation: dawn 2s; }
+@keyframes dawn { from { opacity: 0; } }
+
+dialog.help { background: #1b1040; border-color: rgb(190 160 255 / 0.3); }
+dialog.help p { color: #e6dcff; }
 
 .dashboard {
   position: absolute;
@@ -49,7 +52,7 @@ canvas.pinching { cursor: grabbing; }
   pointer-events: none;
 }
 .advice, .panel { background: rgb(16 9 38 / 0.82); border-radius: 1.1rem; }
-.advice { margin: 0; padding: 0.35rem 1.1rem; font-size: 1.1rem; text-align: center; color: #fff3d1; }
+.advice { margin: 0; padding: 0.35rem 1.1rem; font-size: 1.1rem; text-align: center; text-wrap: balance; color: #fff3d1; }
 .panel {
   display: flex;
   align-items: center;
@@ -83,6 +86,12 @@ canvas.pinching { cursor: grabbing; }
   .panel { flex-wrap: wrap; justify-content: space-between; column-gap: 0; width: min(100%, 26rem); padding-inline: 1rem; }
   .gauges, .gauge { width: 100%; }
   .gauges { gap: 0.8rem; }
+}
+
+/* In a tall window, this puts the title between the town's signs and the school's spire. */
+@media (max-aspect-ratio: 2/3) {
+  .banner { top: calc(66% - 87vw); }
+  .banner p { font-size: 3.6vw; }
 }
 
 @media (max-height: 520px) {

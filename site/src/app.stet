@@ -27,7 +27,7 @@ fn camera_for(canvas: HTMLCanvasElement) -> Camera {
 view Page() {
   <main class="dark" on.keydown={keys.press(event)}>
     <Stage/>
-    <Banners/>
+    <Banner/>
     <Dashboard/>
     <keys.Help/>
     <tooltips.Tooltips/>
@@ -52,14 +52,11 @@ view Stage() {
   ></canvas>
 }
 
-view Banners() {
+view Banner() {
   live is_untouched = play.scene.fleet.kites.is_empty() and play.scene.phase() == :parked
 
   <header class="banner" class.away={not @is_untouched}>
     <h1>"The Schoolhouse Takes Off"</h1>
     <p>"Five in the morning, on the first day of summer."</p>
   </header>
-  <div class="banner finale" class.away={play.scene.phase() != :arrived}>
-    <h2>"School's out!"</h2>
-  </div>
 }

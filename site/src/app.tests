@@ -83,6 +83,7 @@ test "a balanced fleet flies the school to the sunrise, and reeling it in lands 
   wait(15s)
   expect tab.texts(css(".altitude")) == ["400 m"] and tab.is_visible("School's out!")
   expect is_lit(tab, -250, -330)
+  expect tab.attribute(css(".height .filled"), "style") == "width: 100%;"
 
   tab.click("Reel all in")
   wait(11s)

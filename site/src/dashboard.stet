@@ -15,6 +15,7 @@ pub view Dashboard() {
   live flying = play.scene.fleet.kites.sum(kite => kite.piece.size())
 
   <div class="dashboard">
+    if play.scene.phase() == :arrived { <h2 class="finale">"School's out!"</h2> }
     <p role="status" class="advice">{words.advice(play.scene, play.target)}</p>
     <div class="panel">
       <dl class="gauges" class.forecast={@forecast is not none}>

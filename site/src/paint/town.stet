@@ -18,7 +18,7 @@ const towers = [
   Tower {
     height: 1480.0,
     signs: [
-      Sign { text: "DINER", height: 130.0, hue: 8 },
+      Sign { text: "DINER", height: 300.0, hue: 8 },
       Sign { text: "ICE CREAM", height: 800.0, hue: 320 },
       Sign { text: "CINEMA", height: 1180.0, hue: 40, is_upright: true },
       Sign { text: "GOING UP?", height: 1520.0, hue: 150 },
@@ -27,7 +27,7 @@ const towers = [
   Tower {
     height: 1830.0,
     signs: [
-      Sign { text: "BAKERY", height: 110.0, hue: 35 },
+      Sign { text: "BAKERY", height: 280.0, hue: 35 },
       Sign { text: "POOL", height: 900.0, hue: 190, is_upright: true },
       Sign { text: "KITE REPAIR", height: 1330.0, hue: 95 },
       Sign { text: "NO HOMEWORK", height: 1870.0, hue: 350 },
@@ -36,7 +36,7 @@ const towers = [
   Tower {
     height: 2080.0,
     signs: [
-      Sign { text: "MOTEL", height: 260.0, hue: 205, is_upright: true },
+      Sign { text: "MOTEL", height: 140.0, hue: 205, is_upright: true },
       Sign { text: "ARCADE", height: 990.0, hue: 275 },
       Sign { text: "RADIO", height: 1860.0, hue: 15, is_upright: true },
     ],
@@ -44,7 +44,7 @@ const towers = [
   Tower {
     height: 1600.0,
     signs: [
-      Sign { text: "JAZZ", height: 280.0, hue: 290, is_upright: true },
+      Sign { text: "JAZZ", height: 120.0, hue: 290, is_upright: true },
       Sign { text: "SKATES", height: 1120.0, hue: 325 },
       Sign { text: "LEMONADE", height: 1640.0, hue: 55 },
     ],
