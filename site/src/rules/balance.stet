@@ -37,17 +37,33 @@ fn pull_of(piece: Piece) -> Int { piece.size() * pull_per_link }
 // A kite pulls straight up at its knot, wherever the rest of its piece came from.
 fn torque_of(piece: Piece, arms: [Arm]) -> Int {
   require piece.knot < arms.size
+  claim result == -2 * (piece.to - piece.from) * arms[piece.knot]
   claim (result > 0) == (arms[piece.knot] < 0) and (result < 0) == (arms[piece.knot] > 0)
 
   pull_of(piece) * -arms[piece.knot]
 }
 
-fn tilt_from(torque: Int) -> Tilt { (torque / torque_per_tilt).clamp(-max_tilt, max_tilt) }
+fn tilt_from(torque: Int) -> Tilt {
+  claim (result > 0) == (torque >= torque_per_tilt) and (result < 0) == (torque <= -torque_per_tilt)
+  claim result.abs() == max_tilt or (result * torque_per_tilt - torque).abs() < torque_per_tilt
+
+  (torque / torque_per_tilt).clamp(-max_tilt, max_tilt)
+}
 
 // Pulling harder on a side never lowers it.
 pub proof fn tilt_follows_torque(less: Int, more: Int) {
   require less <= more
   claim tilt_from(less) <= tilt_from(more)
+}
+
+// Whatever else is flying, one more kite never lowers the side that it's tied to.
+pub proof fn a_kite_lifts_its_own_side(before: Tube, after: Tube, piece: Piece, arms: [Arm]) {
+  require before.standing.size == arms.size and after.standing.size == arms.size
+  require piece.to <= arms.size and after.flown == before.flown + [piece]
+
+  spec change = Balance.of(after, arms).tilt - Balance.of(before, arms).tilt
+  claim if arms[piece.knot] <= 0 { change >= 0 }
+  claim if arms[piece.knot] >= 0 { change <= 0 }
 }
 
 pub fn Balance.is_light(self) -> Bool { @lift >= @weight }
