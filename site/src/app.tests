@@ -11,7 +11,7 @@ test "the clock unravels into a kite, and clicking the kite puts it back" {
   expect is_lit(tab, -30, -312) and has_kites(tab, "0 kites")
   stretch(tab, 0, -282, -200)
   wait(500ms)
-  expect is_lit(tab, 0, -82) and has_kites(tab, "0 kites")
+  expect is_lit(tab, 0, -82) and not is_lit(tab, 0, -342) and has_kites(tab, "0 kites")
   tab.pointer_up()
   wait(4s)
   expect not is_lit(tab, -30, -312) and not is_lit(tab, 0, -82) and has_kites(tab, "1 kite")
@@ -75,6 +75,7 @@ test "a balanced fleet flies the school to the sunrise, and reeling it in lands 
   tab = open_school()
   for (x, y) in [(-278, -56), (278, -56), (0, -282), (0, -110)] { fling(tab, x, y, 300) }
   expect tab.is_visible("Light and level. It's tearing loose!")
+  expect tab.texts(css(".ready dt")) == ["Lift", "Tilt"]
 
   // With 126% of the lift that it needs, it climbs at 18.6 meters a second once it's loose.
   wait(12s)
@@ -99,4 +100,33 @@ test "the street ripples, unless the person has asked for less motion" {
   before = List.filled_by(8, i => color_at(tab, -300 + 3 * i, 50))
   wait(500ms)
   expect (before == List.filled_by(8, i => color_at(tab, -300 + 3 * i, 50))) == is_reduced
+}
+
+test "a kite is drawn tied where it was pinched, in the color of its piece" {
+  tab = open_school()
+  fling(tab, 0, -282, -30)
+  wait(3s)
+  expect color_at(tab, 0, -282).r > 230
+  across_kite = List.filled_by(30, i => color_at(tab, 2 * i - 20, -576))
+  expect across_kite.any(color => color.b > 215 and color.b > color.r + 60)
+  expect not across_kite.any(color => color.r > color.b + 60)
+}
+
+test "a touch that's interrupted makes no kite, and the next one works" {
+  tab = open_school()
+  tab.finger_down(stage(), screen_x(-200), screen_y(-100))
+  tab.finger_move(stage(), screen_x(-300), screen_y(-300))
+  tab.cancel_touch()
+  expect has_kites(tab, "0 kites")
+  fling(tab, 200, -100, 150)
+  expect has_kites(tab, "1 kite")
+}
+
+test "leaving the tab in the middle of a stretch puts the piece back" {
+  tab = open_school()
+  stretch(tab, -200, -100, 150)
+  tab.hide()
+  tab.show()
+  tab.pointer_up()
+  expect has_kites(tab, "0 kites")
 }
