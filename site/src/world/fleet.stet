@@ -45,6 +45,8 @@ pub fn Fleet.advance(edit self, ms: StepMs) {
 pub fn Fleet.kite_at(self, at: Point, reach: F64, sky: Sky) -> Int? {
   var hits = List<(F64, Int)>()
   for kite in @kites {
+    // One that's still leaving the hand would be caught by the next pinch.
+    if kite.folding() < 1.0 { continue }
     distance = kite.center(sky).distance_to(at)
     if kite.is_flying() and distance <= max(kite.radius(), reach) {
       hits.push((distance, kite.piece.knot))

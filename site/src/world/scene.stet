@@ -59,10 +59,11 @@ pub fn Scene.posture(self) -> Posture {
   Posture(@angle(), @looseness, tugs)
 }
 
-// The tube comes first, or a kite that's passing over it would be reeled in by mistake.
+// Where a kite is close to the building, it takes a direct hit to get the tube.
 pub fn Scene.target_at(self, at: Point, reach: F64) -> Target? {
-  if @link_near(at, reach) is some(link) { return :link(link) }
-  :kite(try @fleet.kite_at(at, reach, @sky))
+  if @link_near(at, reach / 3.0) is some(link) { return :link(link) }
+  if @fleet.kite_at(at, reach, @sky) is some(knot) { return :kite(knot) }
+  :link(try @link_near(at, reach))
 }
 
 // The standing link that's nearest to a point, if one is within reach.

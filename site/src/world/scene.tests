@@ -54,6 +54,14 @@ test "a quick second pinch takes the tube, and not the kite that's just leaving"
   expect scene.target_at(point(-100.0, -180.0), 20.0) is some(:link(_))
 }
 
+test "a finger can pick out a small kite that flies just over the spire" {
+  var scene = Scene()
+  _ = fling(edit scene, point(0.0, -282.0), 30.0)
+  scene.advance(3000)
+  expect scene.target_at(point(0.0, -560.0), 170.0) is some(:kite(_))
+  expect scene.target_at(point(0.0, -420.0), 170.0) is some(:link(_))
+}
+
 type Move = pinch(u16) | pull(i16, i16) | fling(u16, i16, i16) | let_go | drop | reel(u8) | wait(u8)
 
 fn play(edit scene: Scene, move: Move) {
