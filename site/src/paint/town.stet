@@ -46,7 +46,7 @@ const towers = [
     signs: [
       Sign { text: "JAZZ", height: 120.0, hue: 290, is_upright: true },
       Sign { text: "SKATES", height: 1120.0, hue: 325 },
-      Sign { text: "LEMONADE", height: 1640.0, hue: 55 },
+      Sign { text: "SODA", height: 1640.0, hue: 55 },
     ],
   },
   Tower { height: 900.0, signs: [Sign { text: "BIKES", height: 150.0, hue: 130 }] },
