@@ -11,7 +11,7 @@ test "the clock unravels into a kite, and clicking the kite puts it back" {
   expect is_lit(tab, -30, -312) and has_kites(tab, "0 kites")
   stretch(tab, 0, -282, -200)
   wait(500ms)
-  expect is_lit(tab, 0, -82) and not is_lit(tab, 0, -342) and has_kites(tab, "0 kites")
+  expect is_lit(tab, 0, -82) and not is_lit(tab, 0, -383) and has_kites(tab, "0 kites")
   tab.pointer_up()
   wait(4s)
   expect not is_lit(tab, -30, -312) and not is_lit(tab, 0, -82) and has_kites(tab, "1 kite")
