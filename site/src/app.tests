@@ -23,6 +23,22 @@ test "the clock unravels into a kite, and clicking the kite puts it back" {
   expect is_lit(tab, -30, -312) and has_kites(tab, "0 kites")
 }
 
+// `click` and `tap` go to the middle of their target, wherever `point_at` has left the pointer. So
+// this window is one whose middle is just over the spire, where the clock's kite flies.
+test "a click or a tap on a kite reels in that one, and leaves the others" {
+  is_touch = each(false, true)
+  tab = open_school()
+  fling(tab, -200, -100, 100)
+  fling(tab, 0, -282, 50)
+  fling(tab, 200, -100, 150)
+  tab.resize(300, 1250)
+  wait(4s)
+  expect tab.texts(css(".ledger dd")) == ["153.4 m", "24.0 m"]
+  if is_touch { tab.tap(stage()) } else { tab.click(stage()) }
+  wait(1s)
+  expect tab.texts(css(".ledger dd")) == ["157.4 m", "20.0 m"]
+}
+
 test "a kite on the left wall is drawn lifting the left side" {
   tab = open_school()
   fling(tab, -200, -100, 150)
