@@ -21,6 +21,13 @@ pub fn Balance.of(tube: Tube, arms: [Arm]) -> Balance {
   require arms.size == tube.standing.size
   claim result.tilt == tilt_from(tube.flown.sum(piece => torque_of(piece, arms)))
 
+  // Each link that's out of the building lifts two, and the class weighs as much as 500.
+  spec standing = tube.standing.count(stands => stands)
+  claim result.lift == 2 * (tube.standing.size - standing) and result.weight == standing + 500
+
+  // With no kites, the building neither tips nor flies.
+  claim if tube.flown.is_empty() { result.tilt == 0 and result.lift < result.weight }
+
   // Kites that are all tied on one side never pull that side down.
   claim if tube.flown.all(piece => arms[piece.knot] <= 0) { result.tilt >= 0 }
   claim if tube.flown.all(piece => arms[piece.knot] >= 0) { result.tilt <= 0 }
@@ -46,6 +53,7 @@ fn torque_of(piece: Piece, arms: [Arm]) -> Int {
 fn tilt_from(torque: Int) -> Tilt {
   claim (result > 0) == (torque >= torque_per_tilt) and (result < 0) == (torque <= -torque_per_tilt)
   claim result.abs() == max_tilt or (result * torque_per_tilt - torque).abs() < torque_per_tilt
+  claim (result.abs() == 1800) == (torque.abs() >= 1800 * torque_per_tilt)
 
   (torque / torque_per_tilt).clamp(-max_tilt, max_tilt)
 }
@@ -64,6 +72,15 @@ pub proof fn a_kite_lifts_its_own_side(before: Tube, after: Tube, piece: Piece, 
   spec change = Balance.of(after, arms).tilt - Balance.of(before, arms).tilt
   claim if arms[piece.knot] <= 0 { change >= 0 }
   claim if arms[piece.knot] >= 0 { change <= 0 }
+}
+
+// Whatever else is flying, one more kite always brings the building nearer to being light enough.
+pub proof fn a_kite_lightens_the_building(before: Tube, after: Tube, piece: Piece, arms: [Arm]) {
+  require before.standing.size == arms.size and after.standing.size == arms.size
+  require after.flown == before.flown + [piece]
+
+  claim Balance.of(after, arms).lift == Balance.of(before, arms).lift + 2 * piece.size()
+  claim Balance.of(after, arms).weight == Balance.of(before, arms).weight - piece.size()
 }
 
 pub fn Balance.is_light(self) -> Bool { @lift >= @weight }

@@ -17,3 +17,8 @@ test "the walls that are drawn are the ones that hold the children in" {
     if link.is_lit and link.part is :left_wall | :right_wall { expect arms[i].abs() == wall }
   }
 }
+
+test "each link's arm is how far it's drawn from the middle" {
+  expect arms.size == 1774
+  for i, arm in arms { expect F64(arm).is_near(schoolhouse.joints[i].x, 0.5) }
+}
