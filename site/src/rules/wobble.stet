@@ -37,10 +37,20 @@ pub fn Wobble.advance(edit self, ms: StepMs) {
 // Falls from 1 to 0.
 pub fn Wobble.strength(self) -> F64 { F64(@reach()) / F64(full_reach) }
 
-// Starts at 1, and swings about 0, like a thing that was pulled aside and let go.
-pub fn Wobble.swing(self, period_ms: F64) -> F64 {
-  @strength() * (tau * F64(@age_ms) / period_ms).cos()
+// What's left of a swing that was `size` at first.
+pub fn Wobble.weaken(self, size: Int) -> Int {
+  require size.abs() <= 1_000_000
+  claim result.abs() <= size.abs()
+  claim if @is_still() { result == 0 }
+
+  size * @reach() / full_reach
 }
+
+// Goes from 1 to -1 and back, without weakening.
+pub fn Wobble.wave(self, period_ms: F64) -> F64 { (tau * F64(@age_ms) / period_ms).cos() }
+
+// Starts at 1, and swings about 0, like a thing that was pulled aside and let go.
+pub fn Wobble.swing(self, period_ms: F64) -> F64 { @strength() * @wave(period_ms) }
 
 // Starts at 0, and swings about it, like a thing that was struck.
 pub fn Wobble.ring(self, period_ms: F64) -> F64 {

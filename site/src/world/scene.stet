@@ -1,7 +1,8 @@
 // The whole toy as one value. It joins the rules to the shapes, and knows nothing of the browser.
-import ../rules/balance { Balance, Tilt }
+import ../rules/balance { Balance }
 import ../rules/classroom { Classroom }
 import ../rules/flight { Flight, Phase }
+import ../rules/rocking { Rocking }
 import ../rules/tube { Piece }
 import ../rules/wobble { StepMs, Wobble, max_step_ms }
 import ./blueprint { Link, Part, arms, schoolhouse }
@@ -34,9 +35,7 @@ pub type Scene {
   pub readonly height: F64 = 0.0,
   pub readonly looseness: F64 = 0.0,
 
-  // When the balance changes, the building rocks from this far off its new tilt.
-  rock_angle: F64 = 0.0,
-  rocking: Wobble = Wobble.still(),
+  rocking: Rocking = Rocking.resting_at(0),
   twangs: List<Twang> = [],
 }
 
@@ -47,11 +46,7 @@ pub fn Scene.new() -> Scene {
 
 pub fn Scene.phase(self) -> Phase { @flight.phase(@balance) }
 
-fn radians(tilt: Tilt) -> F64 { (F64(tilt) / 100.0).to_radians() }
-
-pub fn Scene.angle(self) -> F64 {
-  radians(@balance.tilt) + @rock_angle * @rocking.swing(1700.0)
-}
+pub fn Scene.angle(self) -> F64 { (F64(@rocking.tilt()) / 100.0).to_radians() }
 
 pub fn Scene.posture(self) -> Posture {
   var tugs = @twangs.map(twang => Tug { ..twang.tug, by: twang.tug.by * twang.wobble.swing(230.0) })
@@ -147,10 +142,8 @@ pub fn Scene.reel_all(edit self) {
 }
 
 fn Scene.reweigh(edit self) {
-  angle = @angle()
   @balance = Balance.of(@fleet.tube, arms)
-  @rock_angle = angle - radians(@balance.tilt)
-  @rocking = Wobble.plucked()
+  @rocking.tip_to(@balance.tilt)
 }
 
 pub fn Scene.advance(edit self, ms: Int) {

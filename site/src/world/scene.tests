@@ -85,7 +85,7 @@ test "after any play, reeling everything in puts every joint back" (moves: List<
   for move in moves {
     play(edit scene, move)
     expect scene.balance == Balance.of(scene.fleet.tube, arms)
-    expect scene.angle().to_degrees().abs() < 45.0
+    expect scene.angle().to_degrees().abs() < 18.001
   }
 
   scene.drop_grip()
@@ -93,4 +93,39 @@ test "after any play, reeling everything in puts every joint back" (moves: List<
   scene.advance(15_000)
   expect scene.fleet.tube == Scene().fleet.tube and scene.flight == Flight()
   for i, joint in all_joints(scene) { expect joint.distance_to(schoolhouse.joints[i]) < 0.001 }
+}
+
+// Pinches a link where it's drawn, pulls it straight down, and lets go.
+fn fling_link(edit scene: Scene, link: Int, distance: F64) {
+  hand = scene.posture().joint(link)
+  scene.pinch(link, hand)
+  scene.pull_to(hand + point(0.0, distance))
+  expect scene.let_go() is not none
+}
+
+// The steepest that the school is drawn while some time passes, in degrees.
+fn steepest_during(edit scene: Scene, ms: Int) -> F64 {
+  var steepest = 0.0
+  for _ in 0..ms / 10 {
+    scene.advance(10)
+    steepest = max(steepest, scene.posture().angle.to_degrees().abs())
+  }
+
+  steepest
+}
+
+test "a full fling from the flagpole never draws the school past 18 degrees" {
+  var scene = Scene()
+  fling_link(edit scene, 60, 300.0)
+  expect 17.9 < steepest_during(edit scene, 3000) < 18.001
+}
+
+test "nor does flinging and reeling from each end in time with the rocking" {
+  var scene = Scene()
+  for turn in 0..12 {
+    scene.reel_all()
+    fling_link(edit scene, if turn % 2 == 0 { 60 } else { 1730 }, 300.0)
+    expect steepest_during(edit scene, 700) < 18.001
+    expect steepest_during(edit scene, 700) < 18.001
+  }
 }
