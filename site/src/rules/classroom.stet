@@ -1,6 +1,6 @@
 // The children and their desks slide along the floor when it tilts. Places are in thousandths of a
 // drawing unit from the middle of the room, and speeds are in those per second.
-import ./balance { Tilt, max_level_tilt }
+import ./rocking { Rocking }
 import ./wobble { StepMs }
 
 // In drawing units, how far each wall is from the middle, and how far a rider reaches to each side.
@@ -26,14 +26,29 @@ pub type Rider {
   claim @place.abs() + rider_reach * 1000 <= wall * 1000
   claim @leftmost <= @place <= @rightmost and @leftmost <= @seat <= @rightmost
 
-// On a crooked floor a rider slides, and on a level one it shuffles back to its seat.
-pub fn Rider.advance(edit self, ms: StepMs, tilt: Tilt) {
-  // Nobody starts to slide uphill.
-  claim if tilt > max_level_tilt and old @speed >= 0 { @place >= old @place }
-  claim if tilt < -max_level_tilt and old @speed <= 0 { @place <= old @place }
+// What the floor, as it's drawn, does to a rider in one step.
+pub spec fn follows_the_floor(before: Rider, after: Rider, floor: Rocking) -> Bool {
+  tilt = floor.tilt()
+  if tilt.abs() <= 300 and floor.stays_level() { return true }
 
-  @speed = if tilt.abs() > max_level_tilt {
-    (@speed + tilt * ms / 3).clamp(-top_speed, top_speed)
+  // Nobody starts to slide uphill, or gains speed that way except by bouncing at the bottom.
+  (if tilt >= 0 and before.speed >= 0 { after.place >= before.place })
+    and (if tilt <= 0 and before.speed <= 0 { after.place <= before.place })
+    and (if tilt >= 0 {
+      after.speed >= before.speed or after.place == after.rightmost
+    })
+    and (if tilt <= 0 { after.speed <= before.speed or after.place == after.leftmost })
+    // Nobody stands still halfway down a crooked floor.
+    and (if tilt > 300 and before.speed == 0 { after.speed > 0 or after.place == after.rightmost })
+    and (if tilt < -300 and before.speed == 0 { after.speed < 0 or after.place == after.leftmost })
+}
+
+// On a crooked or rocking floor a rider slides, and on a level one it shuffles back to its seat.
+pub fn Rider.advance(edit self, ms: StepMs, floor: Rocking) {
+  claim follows_the_floor(old self, self, floor)
+
+  @speed = if not floor.stays_level() {
+    (@speed + floor.tilt() * ms / 3).clamp(-top_speed, top_speed)
   } else {
     ((@seat - @place) * 1000 / ms).clamp(-walking_speed, walking_speed)
   }
@@ -48,6 +63,8 @@ fn rebound(speed: Speed) -> Speed {
 }
 
 pub type Classroom { pub readonly children: List<Rider>, pub readonly desks: List<Rider> }
+  // Nobody and nothing is ever lost.
+  claim @children.size == 7 and @desks.size == 4
 
 pub fn Classroom.new() -> Classroom {
   Classroom {
@@ -58,6 +75,8 @@ pub fn Classroom.new() -> Classroom {
 
 // Seats a row of riders, who are `gap` apart when they're piled against a wall.
 fn row(seats: [Int], gap: Int) -> List<Rider> {
+  claim result.size == seats.size
+
   var riders = List<Rider>()
   for i, units in seats {
     seat: Place = units * 1000
@@ -69,9 +88,15 @@ fn row(seats: [Int], gap: Int) -> List<Rider> {
   riders
 }
 
-pub fn Classroom.advance(edit self, ms: StepMs, tilt: Tilt) {
-  claim @children.size == old @children.size
+pub spec fn all_follow_the_floor(before: Classroom, after: Classroom, floor: Rocking) -> Bool {
+  (every i in 0..7 {
+    follows_the_floor(before.children[i], after.children[i], floor)
+  }) and (every i in 0..4 { follows_the_floor(before.desks[i], after.desks[i], floor) })
+}
 
-  for edit child in @children { child.advance(ms, tilt) }
-  for edit desk in @desks { desk.advance(ms, tilt) }
+pub fn Classroom.advance(edit self, ms: StepMs, floor: Rocking) {
+  claim all_follow_the_floor(old self, self, floor)
+
+  for edit child in @children { child.advance(ms, floor) }
+  for edit desk in @desks { desk.advance(ms, floor) }
 }

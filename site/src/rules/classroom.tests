@@ -1,7 +1,9 @@
+import ./balance { Tilt }
+
 fn places(riders: [Rider]) -> List<Int> { riders.map(rider => rider.place / 1000) }
 
 fn hold(edit room: Classroom, tilt: Tilt, seconds: Int) {
-  for _ in 0..seconds * 60 { room.advance(17, tilt) }
+  for _ in 0..seconds * 60 { room.advance(17, Rocking.resting_at(tilt)) }
 }
 
 test "everyone slides downhill, and piles up against the low wall" {

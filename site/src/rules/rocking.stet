@@ -1,6 +1,6 @@
 // The tilt that the player sees. When the balance changes, the building swings over to its new tilt
 // and rocks about it for a while.
-import ./balance { Tilt, max_tilt }
+import ./balance { Tilt, max_level_tilt, max_tilt }
 import ./wobble { StepMs, Wobble }
 
 const period_ms = 1700.0
@@ -21,6 +21,14 @@ pub fn Rocking.tilt(self) -> Tilt {
   wave = (1000.0 * @wobble.wave(period_ms)).round().to_int_clamped(-1000, 1000)
   swung = @to + @amplitude() * wave / 1000
   2 * swung.clamp(-max_tilt, max_tilt) - swung
+}
+
+// A building that's only passing through level on its way to one side doesn't count.
+pub fn Rocking.stays_level(self) -> Bool {
+  claim if result { @tilt().abs() <= 300 }
+  claim if @wobble.is_still() { result == (@to.abs() <= 300) }
+
+  @to.abs() + @amplitude().abs() <= max_level_tilt
 }
 
 // How far it can still swing from its resting tilt.

@@ -1,6 +1,6 @@
 // The whole toy as one value. It joins the rules to the shapes, and knows nothing of the browser.
 import ../rules/balance { Balance }
-import ../rules/classroom { Classroom }
+import ../rules/classroom { Classroom, all_follow_the_floor }
 import ../rules/flight { Flight, Phase }
 import ../rules/rocking { Rocking }
 import ../rules/tube { Piece }
@@ -151,13 +151,16 @@ pub fn Scene.advance(edit self, ms: Int) {
 }
 
 fn Scene.step(edit self, ms: StepMs) {
+  // The class slides by the tilt that's drawn, and not by the one that the school is swinging to.
+  claim all_follow_the_floor(old @classroom, @classroom, @rocking)
+
   kites_before = @fleet.kites.size
   @fleet.advance(ms)
   if @fleet.kites.size != kites_before { @reweigh() }
 
   @flight.advance(ms, @balance)
-  @classroom.advance(ms, @balance.tilt)
   @rocking.advance(ms)
+  @classroom.advance(ms, @rocking)
   for edit twang in @twangs { twang.wobble.advance(ms) }
   @twangs.retain(twang => not twang.wobble.is_still())
 

@@ -129,3 +129,22 @@ test "nor does flinging and reeling from each end in time with the rocking" {
     expect steepest_during(edit scene, 700) < 18.001
   }
 }
+
+test "no child slides left while the floor is still drawn low on the right" {
+  var scene = Scene()
+  fling_link(edit scene, 60, 100.0)
+  scene.advance(6000)
+  piled = copy scene.classroom
+  fling_link(edit scene, 1730, 150.0)
+  expect scene.balance.tilt < -300
+
+  // It swings through level just after 280 ms.
+  for _ in 0..14 {
+    scene.advance(20)
+    expect scene.posture().angle > 0.0
+    for i, child in scene.classroom.children { expect child.place == piled.children[i].place }
+  }
+
+  scene.advance(6000)
+  expect scene.classroom.children.all(child => child.place < 0)
+}
