@@ -33,11 +33,19 @@ table phase_for(is_loose: Bool, is_light: Bool, is_level: Bool, is_at_summit: Bo
   true  | true  | true  | _    => :climbing
 }
 
+// In one step, the building strains and then climbs just when it's light and level, and loses
+// height just when it's too heavy.
+pub spec fn follows_the_balance(before: Flight, after: Flight, balance: Balance) -> Bool {
+  is_heavy = balance.lift < balance.weight
+  can_fly = not is_heavy and -300 <= balance.tilt <= 300
+  can_climb = can_fly and before.is_loose() and before.altitude < summit
+  (after.strain_ms > before.strain_ms) == (can_fly and not before.is_loose())
+    and (after.altitude > before.altitude) == can_climb
+    and (after.altitude < before.altitude) == (is_heavy and before.altitude > 0)
+}
+
 pub fn Flight.advance(edit self, ms: StepMs, balance: Balance) {
-  spec can_fly = balance.lift >= balance.weight and -300 <= balance.tilt <= 300
-  claim (@strain_ms > old @strain_ms) == (can_fly and not old @is_loose())
-  claim (@altitude > old @altitude) == (can_fly and old @is_loose() and old @altitude < summit)
-  claim (@altitude < old @altitude) == (balance.lift < balance.weight and old @altitude > 0)
+  claim follows_the_balance(old self, self, balance)
 
   match @phase(balance) {
     :parked => @strain_ms = max(@strain_ms - 2 * ms, 0)

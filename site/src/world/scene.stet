@@ -1,9 +1,9 @@
 // The whole toy as one value. It joins the rules to the shapes, and knows nothing of the browser.
 import ../rules/balance { Balance }
 import ../rules/classroom { Classroom, all_follow_the_floor }
-import ../rules/flight { Flight, Phase }
+import ../rules/flight { Flight, Phase, follows_the_balance }
 import ../rules/rocking { Rocking }
-import ../rules/tube { Piece }
+import ../rules/tube { Piece, Tube }
 import ../rules/wobble { StepMs, Wobble, max_step_ms }
 import ./blueprint { Link, Part, arms, schoolhouse }
 import ./fleet { Fleet }
@@ -38,6 +38,15 @@ pub type Scene {
   rocking: Rocking = Rocking.resting_at(0),
   twangs: List<Twang> = [],
 }
+  // The tube is always the whole of the blueprint's, and the balance is always that of the tube.
+  claim @fleet.tube.standing.size == arms.size
+  claim @balance == Balance.of(@fleet.tube, arms)
+  // The school comes to rest at the tilt that its kites give it.
+  claim @rocking.to == @balance.tilt
+  // Only time moves the school and its class.
+  claim every method except [advance, step] {
+    @flight == old @flight and @classroom == old @classroom
+  }
 
 pub fn Scene.new() -> Scene {
   fleet = Fleet(schoolhouse.links.size)
@@ -132,7 +141,9 @@ fn Scene.launch(edit self, held: Grip, piece: Piece) {
   recoil = (-held.pull()).limited_to(strongest_recoil)
   aim = point(1.5 * held.start.x + 0.8 * recoil.x, -600.0 + recoil.y)
   perch = @sky.find_perch(aim, @fleet.kites.map(kite => kite.perch))
-  if @fleet.launch(piece, Throw { hand: held.hand, recoil, joints }, perch) { @reweigh() }
+  if @fleet.launch(piece, Throw { hand: held.hand, recoil, joints }, perch) {
+    reweigh(@fleet.tube, edit @balance, edit @rocking)
+  }
 }
 
 pub fn Scene.reel(edit self, knot: Int) { @fleet.reel(knot) }
@@ -141,9 +152,9 @@ pub fn Scene.reel_all(edit self) {
   for piece in copy @fleet.tube.flown { @reel(piece.knot) }
 }
 
-fn Scene.reweigh(edit self) {
-  @balance = Balance.of(@fleet.tube, arms)
-  @rocking.tip_to(@balance.tilt)
+fn reweigh(tube: Tube, edit balance: Balance, edit rocking: Rocking) {
+  balance = Balance.of(tube, arms)
+  rocking.tip_to(balance.tilt)
 }
 
 pub fn Scene.advance(edit self, ms: Int) {
@@ -154,9 +165,12 @@ fn Scene.step(edit self, ms: StepMs) {
   // The class slides by the tilt that's drawn, and not by the one that the school is swinging to.
   claim all_follow_the_floor(old @classroom, @classroom, @rocking)
 
+  // The school flies by the kites that it has now.
+  claim follows_the_balance(old @flight, @flight, Balance.of(@fleet.tube, arms))
+
   kites_before = @fleet.kites.size
   @fleet.advance(ms)
-  if @fleet.kites.size != kites_before { @reweigh() }
+  if @fleet.kites.size != kites_before { reweigh(@fleet.tube, edit @balance, edit @rocking) }
 
   @flight.advance(ms, @balance)
   @rocking.advance(ms)
