@@ -15,6 +15,9 @@ pub fn Fleet.new(links: Size) -> Fleet { Fleet { tube: Tube(links), kites: [] } 
 
 // Returns false if some of the piece is already flying.
 pub fn Fleet.launch(edit self, piece: Piece, take throw: Throw, perch: Perch) -> Bool {
+  claim result == old @tube.can_fling(piece)
+  claim if result { @tube.flown == old @tube.flown + [piece] } else { identical(self, old self) }
+
   shape = @rarest_shape()
   outline = shapes.fold(shape, piece.size())
   if not @tube.fling(piece) { return false }

@@ -43,6 +43,16 @@ pub type Scene {
   claim @balance == Balance.of(@fleet.tube, arms)
   // The school comes to rest at the tilt that its kites give it.
   claim @rocking.to == @balance.tilt
+  // A hand can only hold tube that's still in the building.
+  claim if @grip is some(held) { @fleet.tube.is_standing(held.knot) }
+  // Pinching, pulling and putting back make no kite, and disturb none.
+  claim every method except [let_go, launch, reel, reel_all, advance, step] {
+    identical(@fleet, old @fleet)
+  }
+  // Neither time nor another kite moves the hand.
+  claim every method except [pinch, pinch_part, pull_to, drop_grip, let_go] {
+    identical(@grip, old @grip)
+  }
   // Only time moves the school and its class.
   claim every method except [advance, step] {
     @flight == old @flight and @classroom == old @classroom
@@ -87,6 +97,8 @@ fn Scene.link_near(self, at: Point, reach: F64) -> Int? {
 }
 
 pub fn Scene.pinch(edit self, knot: Int, hand: Point) {
+  claim if @fleet.tube.is_standing(knot) { @grip?.knot == knot } else { identical(self, old self) }
+
   if @fleet.tube.is_standing(knot) { @grip = Grip { knot, start: hand, hand } }
 }
 
@@ -104,6 +116,8 @@ pub fn Scene.pinch_part(edit self, part: Part) -> Bool {
 }
 
 pub fn Scene.pull_to(edit self, hand: Point) {
+  claim @grip?.knot == (old @grip)?.knot
+
   if edit @grip is some(held) { held.hand = hand }
 }
 
@@ -129,15 +143,29 @@ pub fn Scene.drop_grip(edit self) {
 
 // Returns the piece that flew, if it had been stretched far enough.
 pub fn Scene.let_go(edit self) -> Piece? {
+  // A taut grip always makes one kite, which is tied at the link that was pinched.
+  claim @grip is none
+  claim (result is not none) == ((old @grip) is some(pinch) and pinch.is_taut())
+  claim if result is some(flung) {
+    flung.knot == (old @grip)?.knot and @fleet.tube.flown == old @fleet.tube.flown + [flung]
+  } else {
+    identical(@fleet, old @fleet)
+  }
+
+  // The forecast always comes true.
+  claim old @forecast() == if result is none { none } else { some(@balance) }
+
   held = try @grip
-  loose = @held_piece()
-  if loose is some(piece) { @launch(held, piece) }
+  (loose, posture) = (@held_piece(), @posture())
   @drop_grip()
+  if loose is some(piece) { @launch(held, piece, posture) }
   loose
 }
 
-fn Scene.launch(edit self, held: Grip, piece: Piece) {
-  joints = held.stretch(piece, @posture()).map(joint => joint - held.hand)
+fn Scene.launch(edit self, held: Grip, piece: Piece, posture: Posture) {
+  require @grip is none
+
+  joints = held.stretch(piece, posture).map(joint => joint - held.hand)
   recoil = (-held.pull()).limited_to(strongest_recoil)
   aim = point(1.5 * held.start.x + 0.8 * recoil.x, -600.0 + recoil.y)
   perch = @sky.find_perch(aim, @fleet.kites.map(kite => kite.perch))

@@ -148,3 +148,13 @@ test "no child slides left while the floor is still drawn low on the right" {
   scene.advance(6000)
   expect scene.classroom.children.all(child => child.place < 0)
 }
+
+test "a press on a crooked school pinches the link that's drawn there, and never a missing one" {
+  var scene = Scene()
+  fling_link(edit scene, 60, 300.0)
+  scene.advance(400)
+  for link in 0..schoolhouse.links.size by 23 {
+    found = scene.target_at(scene.posture().joint(link), 1.0)
+    expect found == if link < 220 { none } else { some(Target.link(link)) }
+  }
+}
