@@ -10,6 +10,11 @@ pub type Fleet { pub readonly tube: Tube, pub readonly kites: List<Kite> }
   // The kites are made of exactly the pieces that the building is missing.
   claim @kites.size == @tube.flown.size
   claim every i in 0..@kites.size { @kites[i].piece == @tube.flown[i] }
+  // No two kites share a knot, and one that's home is no longer a kite.
+  claim every i, kite in @kites {
+    every j in 0..i { @kites[j].piece.knot != kite.piece.knot }
+  }
+  claim every kite in @kites { not kite.is_home() }
 
 pub fn Fleet.new(links: Size) -> Fleet { Fleet { tube: Tube(links), kites: [] } }
 
@@ -17,6 +22,13 @@ pub fn Fleet.new(links: Size) -> Fleet { Fleet { tube: Tube(links), kites: [] } 
 pub fn Fleet.launch(edit self, piece: Piece, take throw: Throw, perch: Perch) -> Bool {
   claim result == old @tube.can_fling(piece)
   claim if result { @tube.flown == old @tube.flown + [piece] } else { identical(self, old self) }
+
+  // The new knot is still standing, so it can't be another kite's.
+  prove every kite in @kites {
+    kite.piece.has(kite.piece.knot) and not @tube.is_standing(kite.piece.knot)
+  }
+
+  prove if @tube.can_fling(piece) { @tube.is_standing(piece.knot) }
 
   shape = @rarest_shape()
   outline = shapes.fold(shape, piece.size())
@@ -29,17 +41,80 @@ fn Fleet.rarest_shape(self) -> Shape {
   Shape.all.min_by(shape => @kites.count(kite => kite.shape == shape)) else :diamond
 }
 
+// The kite that's tied at `knot` sets off home, unless it already has, and nothing else changes.
+pub spec fn is_reeled_at(before: Fleet, after: Fleet, knot: Int) -> Bool {
+  after.tube == before.tube and every i, kite in before.kites {
+    if kite.piece.knot == knot and kite.is_flying() {
+      identical(after.kites[i], Kite { ..kite, reeled_ms: 0 })
+    } else {
+      identical(after.kites[i], kite)
+    }
+  }
+}
+
 // Starts the kite that's tied at `knot` on its way home. It goes on pulling until it gets there.
 pub fn Fleet.reel(edit self, knot: Int) {
+  claim is_reeled_at(old self, self, knot)
+
   index = @kites.find_where(kite => kite.piece.knot == knot) else return
   if @kites[index].is_flying() { @kites[index].reeled_ms = 0 }
 }
 
+// After `ms`, the kites that were due home have gone, every other is still out, and none is new.
+pub spec fn has_moved_on(before: Fleet, after: Fleet, ms: Int) -> Bool {
+  none_is_lost = every kite in before.kites {
+    kite.is_home_within(ms) or any later in after.kites { later.is_later(kite, ms) }
+  }
+
+  none_is_lost and every later in after.kites {
+    any kite in before.kites { not kite.is_home_within(ms) and later.is_later(kite, ms) }
+  }
+}
+
 pub fn Fleet.advance(edit self, ms: StepMs) {
+  claim has_moved_on(old self, self, ms)
+
   for edit kite in @kites { kite.advance(ms) }
+  spec moved = @kites
+  prove every i, kite in old @kites {
+    if kite.is_home_within(ms) { moved[i].is_home() } else { moved[i].is_later(kite, ms) }
+  }
+
   while @kites.find_where(kite => kite.is_home()) is some(index) {
+    invariant every kite in old @kites {
+      kite.is_home_within(ms) or any later in @kites { later.is_later(kite, ms) }
+    }
+
+    invariant every later in @kites {
+      later.is_home() or any kite in old @kites { later.is_later(kite, ms) }
+    }
+
     @tube.reel_in(index)
     _ = @kites.remove(index)
+  }
+}
+
+// It doesn't matter how time is cut into steps and frames.
+pub proof fn time_adds_up(first: Fleet, second: Fleet, third: Fleet, ms: Int, more_ms: Int) {
+  require ms >= 0 and more_ms >= 0
+  require has_moved_on(first, second, ms) and has_moved_on(second, third, more_ms)
+  claim has_moved_on(first, third, ms + more_ms)
+}
+
+// From 700 ms after one kite is reeled, the building has that kite's links back, and no others.
+pub proof fn reeling_restores_just_its_piece(
+  before: Fleet,
+  reeled: Fleet,
+  after: Fleet,
+  index: Int,
+  ms: Int,
+) {
+  require 0 <= index < before.kites.size and every kite in before.kites { kite.is_flying() }
+  require is_reeled_at(before, reeled, before.kites[index].piece.knot)
+  require ms >= 700 and has_moved_on(reeled, after, ms)
+  require after.tube.standing.size == before.tube.standing.size
+  claim every link, stands in after.tube.standing {
+    stands == (before.tube.standing[link] or before.kites[index].piece.has(link))
   }
 }
 

@@ -8,6 +8,8 @@ import ./sky { Perch, Sky }
 const folding_ms = 650.0
 pub const reeling_ms = 700
 
+type ReeledMs = Int where 0 <= it <= reeling_ms
+
 // How a piece left the hand. `joints` are measured from the hand, and `recoil` points the way that
 // the tube was pulling.
 pub data Throw { hand: Point, recoil: Point, joints: List<Point> }
@@ -19,7 +21,7 @@ pub data Kite {
   perch: Perch,
   throw: Throw,
   wobble: Wobble = Wobble.plucked(),
-  reeled_ms: Int? = none,
+  reeled_ms: ReeledMs? = none,
 }
 
 pub fn Kite.advance(edit self, ms: StepMs) {
@@ -30,6 +32,22 @@ pub fn Kite.advance(edit self, ms: StepMs) {
 pub fn Kite.is_flying(self) -> Bool { @reeled_ms is none }
 
 pub fn Kite.is_home(self) -> Bool { @reeled_ms == reeling_ms }
+
+// Reeling a kite in takes 700 ms.
+pub spec fn Kite.is_home_within(self, ms: Int) -> Bool {
+  @reeled_ms is some(so_far) and so_far + ms >= 700
+}
+
+// This is the same kite as `before`, and its wobble and any reeling have gone on for `ms`.
+pub spec fn Kite.is_later(self, before: Kite, ms: Int) -> Bool {
+  @piece == before.piece
+    and @wobble.age_ms == min(before.wobble.age_ms + ms, 3000)
+    and if before.reeled_ms is some(so_far) {
+      @reeled_ms is some(now) and now == so_far + ms
+    } else {
+      @reeled_ms is none
+    }
+}
 
 // How much of the way back to the building it has come, from 0 to 1.
 pub fn Kite.homecoming(self) -> F64 { ease(F64(@reeled_ms else 0), 0.0, F64(reeling_ms)) }

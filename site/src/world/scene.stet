@@ -6,7 +6,7 @@ import ../rules/rocking { Rocking }
 import ../rules/tube { Piece, Tube }
 import ../rules/wobble { StepMs, Wobble, max_step_ms }
 import ./blueprint { Link, Part, arms, schoolhouse }
-import ./fleet { Fleet }
+import ./fleet { Fleet, has_moved_on, is_reeled_at, time_adds_up }
 import ./geometry { Point, middle_of, mix, point }
 import ./grip { Grip }
 import ./kite { Throw }
@@ -174,9 +174,15 @@ fn Scene.launch(edit self, held: Grip, piece: Piece, posture: Posture) {
   }
 }
 
-pub fn Scene.reel(edit self, knot: Int) { @fleet.reel(knot) }
+pub fn Scene.reel(edit self, knot: Int) {
+  claim is_reeled_at(old @fleet, @fleet, knot)
+
+  @fleet.reel(knot)
+}
 
 pub fn Scene.reel_all(edit self) {
+  claim @fleet.tube == old @fleet.tube and every kite in @fleet.kites { not kite.is_flying() }
+
   for piece in copy @fleet.tube.flown { @reel(piece.knot) }
 }
 
@@ -186,10 +192,24 @@ fn reweigh(tube: Tube, edit balance: Balance, edit rocking: Rocking) {
 }
 
 pub fn Scene.advance(edit self, ms: Int) {
-  for done in 0..ms by max_step_ms { @step(min(ms - done, max_step_ms)) }
+  require ms >= 0
+  claim has_moved_on(old @fleet, @fleet, ms)
+
+  var done = 0
+  while done < ms {
+    invariant 0 <= done <= ms and has_moved_on(old @fleet, @fleet, done)
+
+    step_ms = min(ms - done, max_step_ms)
+    spec before = @fleet
+    @step(step_ms)
+    proof time_adds_up(old @fleet, before, @fleet, done, step_ms)
+    done += step_ms
+  }
 }
 
 fn Scene.step(edit self, ms: StepMs) {
+  claim has_moved_on(old @fleet, @fleet, ms)
+
   // The class slides by the tilt that's drawn, and not by the one that the school is swinging to.
   claim all_follow_the_floor(old @classroom, @classroom, @rocking)
 

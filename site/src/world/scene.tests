@@ -158,3 +158,14 @@ test "a press on a crooked school pinches the link that's drawn there, and never
     expect found == if link < 220 { none } else { some(Target.link(link)) }
   }
 }
+
+test "reeling the middle of three kites leaves the school as if it had never been flung" {
+  var scene = Scene(), without = Scene()
+  for link in [60, 900, 1730] { fling_link(edit scene, link, 100.0) }
+  for link in [60, 1730] { fling_link(edit without, link, 100.0) }
+  scene.reel(900)
+  for ms in [250, 0, 449] { scene.advance(ms) }
+  expect scene.fleet.kites.size == 3
+  scene.advance(1)
+  expect scene.fleet.tube == without.fleet.tube and scene.balance == without.balance
+}
