@@ -27,6 +27,8 @@ fn Wobble.reach(self) -> Int {
 
 pub fn Wobble.is_still(self) -> Bool { @reach() == 0 }
 
+pub spec fn Wobble.ends_within(self, ms: Int) -> Bool { @age_ms + ms >= 3000 }
+
 pub fn Wobble.advance(edit self, ms: StepMs) {
   claim @is_still() or @age_ms == old @age_ms + ms and @reach() < old @reach()
   claim if old @is_still() { @is_still() }

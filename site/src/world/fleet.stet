@@ -73,6 +73,11 @@ pub spec fn has_moved_on(before: Fleet, after: Fleet, ms: Int) -> Bool {
 
 pub fn Fleet.advance(edit self, ms: StepMs) {
   claim has_moved_on(old self, self, ms)
+  claim if @kites.size < old @kites.size {
+    any kite in old @kites { kite.is_home_within(ms) }
+  } else {
+    identical(@tube, old @tube)
+  }
 
   for edit kite in @kites { kite.advance(ms) }
   spec moved = @kites
@@ -81,6 +86,12 @@ pub fn Fleet.advance(edit self, ms: StepMs) {
   }
 
   while @kites.find_where(kite => kite.is_home()) is some(index) {
+    invariant if @kites.size < old @kites.size {
+      any kite in old @kites { kite.is_home_within(ms) }
+    } else {
+      identical(@tube, old @tube)
+    }
+
     invariant every kite in old @kites {
       kite.is_home_within(ms) or any later in @kites { later.is_later(kite, ms) }
     }

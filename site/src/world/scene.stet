@@ -43,6 +43,8 @@ pub type Scene {
   claim @balance == Balance.of(@fleet.tube, arms)
   // The school comes to rest at the tilt that its kites give it.
   claim @rocking.to == @balance.tilt
+  // A twang that has died away is forgotten.
+  claim every twang in @twangs { not twang.wobble.is_still() }
   // A hand can only hold tube that's still in the building.
   claim if @grip is some(held) { @fleet.tube.is_standing(held.knot) }
   // Pinching, pulling and putting back make no kite, and disturb none.
@@ -191,13 +193,47 @@ fn reweigh(tube: Tube, edit balance: Balance, edit rocking: Rocking) {
   rocking.tip_to(balance.tilt)
 }
 
+// No wobble has more than `ms` to go. That includes the rocking that a kite starts as it gets home.
+spec fn Scene.settles_within(self, ms: Int) -> Bool {
+  @rocking.wobble.ends_within(ms)
+    and (every twang in @twangs { twang.wobble.ends_within(ms) })
+    and every kite in @fleet.kites {
+      kite.wobble.ends_within(ms) and (kite.is_flying() or kite.is_home_within(ms - 3000))
+    }
+}
+
+// Left alone for three seconds, in frames of any length, the whole scene comes to rest. A kite
+// that's on its way home may add 700 ms. The page doesn't call this, which is here for its claim.
+fn Scene.after_frames(take self, frames: [u16]) -> Scene {
+  spec needed = if every kite in (old @fleet).kites { kite.is_flying() } { 3000 } else { 3700 }
+  claim if frames.sum(ms => Int(ms)) >= needed {
+    result.rocking.tilt() == result.balance.tilt
+      and result.twangs.is_empty()
+      and every kite in result.fleet.kites { kite.is_flying() and kite.wobble.is_still() }
+  }
+
+  for at, frame in frames {
+    invariant @settles_within(max(needed - frames[..at].sum(ms => Int(ms)), 0))
+
+    @advance(frame)
+  }
+
+  self
+}
+
 pub fn Scene.advance(edit self, ms: Int) {
   require ms >= 0
   claim has_moved_on(old @fleet, @fleet, ms)
+  claim every left in 0..=3700 {
+    if (old self).settles_within(left) { @settles_within(max(left - ms, 0)) }
+  }
 
   var done = 0
   while done < ms {
     invariant 0 <= done <= ms and has_moved_on(old @fleet, @fleet, done)
+    invariant every left in 0..=3700 {
+      if (old self).settles_within(left) { @settles_within(max(left - done, 0)) }
+    }
 
     step_ms = min(ms - done, max_step_ms)
     spec before = @fleet
@@ -209,6 +245,9 @@ pub fn Scene.advance(edit self, ms: Int) {
 
 fn Scene.step(edit self, ms: StepMs) {
   claim has_moved_on(old @fleet, @fleet, ms)
+  claim every left in 0..=3700 {
+    if (old self).settles_within(left) { @settles_within(max(left - ms, 0)) }
+  }
 
   // The class slides by the tilt that's drawn, and not by the one that the school is swinging to.
   claim all_follow_the_floor(old @classroom, @classroom, @rocking)

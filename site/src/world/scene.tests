@@ -169,3 +169,26 @@ test "reeling the middle of three kites leaves the school as if it had never bee
   scene.advance(1)
   expect scene.fleet.tube == without.fleet.tube and scene.balance == without.balance
 }
+
+test "after any play, the school is soon drawn straight and at its tilt" (moves: List<Move>) {
+  var scene = Scene()
+  for move in moves { play(edit scene, move) }
+  scene.drop_grip()
+  rested = scene.after_frames([17, 0, 250, 3433])
+  posture = rested.posture()
+  floor = posture.place(point(200.0, 0.0)) - posture.place(point(-200.0, 0.0))
+  expect floor.length().is_near(400.0, 0.001) and posture.tugs.is_empty()
+  expect floor.y.atan2(floor.x).to_degrees().is_near(F64(rested.balance.tilt) / 100.0, 0.001)
+}
+
+test "a wall that's put back twangs to both sides" {
+  var scene = Scene()
+  scene.pinch(scene.link_near(left_wall, 10.0) else panic("there's no wall"), left_wall)
+  scene.pull_to(left_wall - point(200.0, 0.0))
+  scene.drop_grip()
+  expect scene.posture().place(left_wall).x.is_near(-226.0, 0.1)
+
+  // Half a swing takes 115 ms, and leaves 0.889 of a wobble's strength.
+  scene.advance(115)
+  expect scene.posture().place(left_wall).x.is_near(-176.9, 0.1)
+}
