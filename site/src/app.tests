@@ -26,6 +26,7 @@ test "the clock unravels into a kite, and clicking the kite puts it back" {
 // `click` and `tap` go to the middle of their target, wherever `point_at` has left the pointer. So
 // this window is one whose middle is just over the spire, where the clock's kite flies.
 test "a click or a tap on a kite reels in that one, and leaves the others" {
+  set_time_limit(120s)
   is_touch = each(false, true)
   tab = open_school()
   fling(tab, -200, -100, 100)

@@ -1,5 +1,6 @@
+import ../rules/wobble { Wobble }
 import ./camera { Camera }
-import ./geometry { point }
+import ./geometry { length_of, middle_of, point }
 
 const middle = Perch { across: 0.0, up: 1.0 }
 
@@ -56,4 +57,52 @@ test "eight kites that are aimed at one spot spread out, and stay in view" {
     expect taken.all(other => sky.place(other).distance_to(at) > 110.0)
     taken.push(perch)
   }
+}
+
+// A kite that has been out for long enough to be at rest.
+fn resting_kite(shape: Shape, links: Size, perch: Perch) -> Kite {
+  Kite {
+    piece: Piece { from: 0, knot: 0, to: links },
+    shape,
+    outline: shapes.fold(shape, links),
+    perch,
+    throw: Throw { hand: Point {}, recoil: Point {}, joints: List.filled(links + 1, Point {}) },
+    wobble: Wobble.still(),
+  }
+}
+
+test "at the edge of any window's sky, a kite is drawn whole, from its tip to its tail" {
+  (width, height) = each((1280.0, 800.0), (390.0, 800.0), (800.0, 360.0), (799.0, 800.0))
+  camera = Camera { width, height }
+  perch = Perch { across: each(-1.0, 0.0, 1.0), up: each(0.0, 1.0) }
+  links: Size = each(5, 100, 220)
+  for shape in Shape.all {
+    kite = resting_kite(shape, links, perch)
+
+    // The wind takes 33 seconds to turn and come back.
+    for second in 0..34 {
+      joints = kite.joints(Sky { camera, seconds: F64(second) }, kite.throw.joints)
+      expect length_of(joints).is_near(4.0 * F64(links), 0.001)
+
+      // The tube's glow reaches nearly 5 from its middle.
+      expect joints.all(at => at.x.abs() + 5.0 < camera.right())
+      expect joints.all(at => camera.top() + 5.0 < at.y < 0.0)
+    }
+  }
+}
+
+test "a full-size kite at the top of the window still bobs, and is found where it's drawn" {
+  var fleet = Fleet(220)
+  kite = resting_kite(:diamond, 220, Perch { across: 1.0, up: 1.0 })
+  expect fleet.launch(kite.piece, kite.throw, kite.perch)
+  wait(edit fleet, 3000)
+  var heights = List<F64>()
+  for second in 0..34 {
+    sky = Sky { camera: Camera { width: 799.0, height: 800.0 }, seconds: F64(second) }
+    sail = middle_of(fleet.kites[0].joints(sky, kite.throw.joints)[..kite.outline.size])
+    expect fleet.kite_at(sail, 1.0, sky) == 0
+    heights.push(sail.y)
+  }
+
+  expect heights.any(y => (y - heights[0]).abs() > 7.0)
 }

@@ -8,6 +8,9 @@ import ./sky { Perch, Sky }
 const folding_ms = 650.0
 pub const reeling_ms = 700
 
+// A kite rests this far from the edges of the window, which leaves room for its drift and its glow.
+const clearance = Point { x: 32.0, y: 15.0 }
+
 type ReeledMs = Int where 0 <= it <= reeling_ms
 
 // How a piece left the hand. `joints` are measured from the hand, and `recoil` points the way that
@@ -60,23 +63,30 @@ pub fn Kite.radius(self) -> F64 { @outline.map(joint => joint.length()).max() el
 // Each kite has its own clock, so that they don't all bob together.
 fn Kite.seconds(self, sky: Sky) -> F64 { sky.seconds + F64(@piece.knot) }
 
-pub fn Kite.center(self, sky: Sky) -> Point {
+// Its joints once it has folded, about its center, as the wind turns it.
+fn Kite.folded(self, sky: Sky) -> List<Point> {
+  seconds = @seconds(sky)
+  tumble = @throw.recoil.x / 110.0 * @wobble.ring(1100.0)
+  heading = polar(1.0, tumble - 0.25 * sky.wind() + 0.12 * (seconds * 1.3).sin())
+  shapes.with_tail(@outline, @piece.size(), sky.wind(), seconds).map(joint => joint.turned(heading))
+}
+
+pub fn Kite.center(self, sky: Sky) -> Point { @center_of(@folded(sky), sky) }
+
+fn Kite.center_of(self, folded: [Point], sky: Sky) -> Point {
   seconds = @seconds(sky)
   drift = point(16.0 * sky.wind() + 9.0 * (seconds * 0.7).sin(), 8.0 * (seconds * 1.1).sin())
-  rest = sky.place(@perch) + drift
+  rest = sky.place_in_view(@perch, folded, clearance) + drift
   spring = (@throw.hand - rest) * @wobble.swing(1500.0) + @throw.recoil * @wobble.ring(900.0)
   rest + spring * @wobble.strength()
 }
 
 // Where its joints are on the stage. `home` is where they belong in the building.
 pub fn Kite.joints(self, sky: Sky, home: [Point]) -> List<Point> {
-  seconds = @seconds(sky)
-  tumble = @throw.recoil.x / 110.0 * @wobble.ring(1100.0)
-  heading = polar(1.0, tumble - 0.25 * sky.wind() + 0.12 * (seconds * 1.3).sin())
-  folded = shapes.with_tail(@outline, @piece.size(), sky.wind(), seconds)
-  (center, folding, homecoming) = (@center(sky), @folding(), @homecoming())
+  folded = @folded(sky)
+  (center, folding, homecoming) = (@center_of(folded, sky), @folding(), @homecoming())
   List.filled_by(folded.size, i => {
-    aloft = center + @throw.joints[i].toward(folded[i].turned(heading), folding)
+    aloft = center + @throw.joints[i].toward(folded[i], folding)
     aloft.toward(home[i], homecoming)
   })
 }

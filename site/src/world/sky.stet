@@ -1,4 +1,5 @@
 // The part of the stage in which kites fly, and the wind that blows there.
+import ../rules/span { Span }
 import ./camera { Camera }
 import ./geometry { Point, ease, mix, point }
 
@@ -24,6 +25,20 @@ pub fn Sky.place(self, perch: Perch) -> Point {
   lowest = mix(560.0, 400.0, ease(x.abs(), 60.0, 560.0))
   highest = min(-@camera.top() - margin, 900.0)
   point(x, -mix(lowest, highest, perch.up))
+}
+
+// The nearest place to a perch at which all of a shape is `clearance` from the edges of the window.
+pub fn Sky.place_in_view(self, perch: Perch, shape: [Point], clearance: Point) -> Point {
+  at = @place(perch)
+  var low = at, high = at
+  for joint in shape {
+    low = point(min(low.x, at.x + joint.x), min(low.y, at.y + joint.y))
+    high = point(max(high.x, at.x + joint.x), max(high.y, at.y + joint.y))
+  }
+
+  across = Span(clearance.x - @camera.right(), @camera.right() - clearance.x)
+  down = Span(@camera.top() + clearance.y, @camera.bottom() - clearance.y)
+  at + point(Span(low.x, high.x).shove_into(across), Span(low.y, high.y).shove_into(down))
 }
 
 // The perch that's nearest to `aim`, among those that are clear of the ones already taken. If the
