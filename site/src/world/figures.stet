@@ -1,6 +1,7 @@
 // The shapes of the children and their desks, exactly as they're painted.
 import math { pi }
-import ../rules/classroom { Rider }
+import ../rules/classroom { Rider, wall }
+import ../rules/span { Span }
 import ./geometry { Point, divide, ease, line, mix, point, polar }
 import ./posture { Posture }
 import ./scene { Scene }
@@ -21,25 +22,54 @@ const looks = [
   Look { skin: "#d3a074", hair_color: "#5a2f1c", shirt: "#6fb53f", hair: :curls, size: 1.0 },
 ]
 
-pub const room = divide(line([(-200, 0), (-200, -180), (200, -180), (200, 0), (-200, 0)]), 58)
+pub const room = divide(line([(-wall, 0), (-wall, -180), (wall, -180), (wall, 0), (-wall, 0)]), 58)
+const right_wall = divide(line([(wall, 0), (wall, -180)]), 18)
+const tube_radius = 2.5
 
 // The marks of each child and then of each desk, on the stage.
 pub fn of_class(scene: Scene, posture: Posture) -> List<List<Mark>> {
   excitement = max(ease(posture.angle.abs(), 0.02, 0.08), scene.looseness)
+  walls = between_walls(posture)
   var figures = List<List<Mark>>()
   for i, child in scene.classroom.children {
     beat = scene.sky.seconds * (7.0 + 0.4 * F64(i)) + F64(i)
-    figures.push(stand(child_marks(looks[i], child, excitement, beat), child, posture))
+    figures.push(stand(child_marks(looks[i], child, excitement, beat), child, posture, walls))
   }
 
-  for desk in scene.classroom.desks { figures.push(stand(desk_marks(), desk, posture)) }
+  for desk in scene.classroom.desks { figures.push(stand(desk_marks(), desk, posture, walls)) }
   figures
 }
 
-// Takes a figure whose origin is under its feet, and stands it at a rider's place.
-fn stand(figure: [Mark], rider: Rider, posture: Posture) -> List<Mark> {
-  feet = posture.place(point(F64(rider.place) / 1000.0, -3.0))
-  posed(figure, feet, posture.angle)
+// The stretch of the floor that neither wall bulges over.
+fn between_walls(posture: Posture) -> Span {
+  var left = -F64.infinity(), right = F64.infinity()
+  for at in right_wall {
+    left = max(left, posture.along_floor(posture.place(point(-at.x, at.y))))
+    right = min(right, posture.along_floor(posture.place(at)))
+  }
+
+  Span(left + tube_radius, right - tube_radius)
+}
+
+// Takes a figure whose origin is under its feet, and stands it at a rider's place. If it would
+// reach through a wall from there, the wall pushes it back.
+fn stand(figure: [Mark], rider: Rider, posture: Posture, walls: Span) -> List<Mark> {
+  var left = 0.0, right = 0.0
+  for mark in figure {
+    for at in mark.path {
+      left = min(left, at.x - mark.radius)
+      right = max(right, at.x + mark.radius)
+    }
+  }
+
+  feet = point(F64(rider.place) / 1000.0, -3.0)
+  middle = posture.along_floor(posture.place(feet))
+  shove = Span(middle + left, middle + right).shove_into(walls)
+
+  // The floor bulges too, so the figure takes its height from where it's pushed to.
+  floor = posture.place(feet + point(shove, 0.0))
+  slip = middle + shove - posture.along_floor(floor)
+  posed(figure, floor + posture.heading * slip, posture.angle)
 }
 
 // An excited child hops and waves, and a sliding one leans back.

@@ -6,6 +6,9 @@ import ./geometry { Point, point, polar }
 const hover_height = 60.0
 const tug_spread = 130.0
 
+// Twangs add up, and without a limit enough of them at once would fold the building over itself.
+const most_bulge = 52.0
+
 // The building bulges `by` this much `at` a point of the blueprint, and less the further from it.
 pub data Tug { at: Point, by: Point }
 
@@ -13,6 +16,11 @@ pub data Posture { angle: F64, heading: Point, rise: F64, tugs: List<Tug> }
 
 // A tilted building stands on its low corner. It comes off the street as `looseness` goes to 1.
 pub fn Posture.new(angle: F64, looseness: F64, take tugs: List<Tug>) -> Posture {
+  bulge = tugs.sum(tug => tug.by.length())
+  if bulge > most_bulge {
+    for edit tug in tugs { tug.by = tug.by * (most_bulge / bulge) }
+  }
+
   corner_drop = angle.sin().abs() * blueprint.half_width
   Posture {
     angle,
@@ -32,6 +40,9 @@ pub fn Posture.place(self, at: Point) -> Point {
 
   placed
 }
+
+// How far to the right a point of the stage is, measured along the tilted floor.
+pub fn Posture.along_floor(self, at: Point) -> F64 { at.x * @heading.x + at.y * @heading.y }
 
 pub fn Posture.joint(self, index: Int) -> Point { @place(schoolhouse.joints[index]) }
 
