@@ -1,4 +1,4 @@
-import test_tabs { css, wait }
+import test_tabs { TestColor, css, wait }
 import ./helpers {
   color_at, fling, has_kites, is_lit, open_school, point_at, screen_x, screen_y, stage, stretch,
 }
@@ -67,6 +67,26 @@ test "a second finger can't steal or release the piece that the first is holding
   expect has_kites(tab, "0 kites") and is_lit(tab, -300, -300) and not is_lit(tab, 300, -300)
   tab.finger_up()
   expect has_kites(tab, "1 kite")
+}
+
+// The glow of the tube can only lighten what's under it.
+fn is_painted(color: TestColor, hex: Int) -> Bool {
+  channels = [(color.r, hex >> 16), (color.g, (hex >> 8) & 255), (color.b, hex & 255)]
+  channels.all(((seen, paint)) => paint <= Int(seen) <= paint + 60)
+}
+
+test "every child and every desk is painted" {
+  tab = open_school()
+  shirts = [0xe0a92e, 0x2fa58c, 0xd9486e, 0x4b8fe0, 0x9a5fe0, 0xe06a34, 0x6fb53f]
+  for i, x in [-160, -112, -64, 0, 64, 112, 160] {
+    expect is_painted(color_at(tab, x, -37), shirts[i])
+  }
+
+  for x in [-134, -86, 86, 134] { expect is_painted(color_at(tab, x, -26), 0xb5733c) }
+
+  // These are the middle child's hair and leg.
+  expect is_painted(color_at(tab, 0, -71), 0x22120e)
+    and is_painted(color_at(tab, -4, -12), 0x7c86c9)
 }
 
 test "the child in the blue shirt is drawn sliding out of the doorway, downhill" {
