@@ -16,6 +16,12 @@ test "the clock unravels into a kite, and clicking the kite puts it back" {
   wait(4s)
   expect not is_lit(tab, -30, -312) and not is_lit(tab, 0, -82) and has_kites(tab, "1 kite")
 
+  // The other button leaves it flying.
+  point_at(tab, 0, -575)
+  tab.right_click(stage())
+  wait(1s)
+  expect has_kites(tab, "1 kite")
+
   point_at(tab, 0, -575)
   tab.pointer_down()
   tab.pointer_up()
@@ -47,6 +53,9 @@ test "a kite on the left wall is drawn lifting the left side" {
 
   // The spire's tip at (0, -398) turns by 8 degrees, and rises by 360 times the sine of that.
   expect is_lit(tab, 55, -443) and not is_lit(tab, -55, -443)
+
+  // So does the knot, which is white.
+  expect color_at(tab, -184, -177).g > 240 and not is_lit(tab, -200, -100)
 }
 
 test "neither a click on the tube nor a drag through the air makes a kite" {

@@ -106,3 +106,13 @@ test "a full-size kite at the top of the window still bobs, and is found where i
 
   expect heights.any(y => (y - heights[0]).abs() > 7.0)
 }
+
+test "where two kites overlap, the nearer one is found" {
+  var fleet = one_kite(Point {})
+  beside = Perch { across: 0.05, up: 1.0 }
+  expect fleet.launch(Piece { from: 100, knot: 150, to: 200 }, fleet.kites[0].throw, beside)
+  wait(edit fleet, 3000)
+  for kite in fleet.kites {
+    expect fleet.kite_at(kite.center(Sky {}), 100.0, Sky {}) == kite.piece.knot
+  }
+}

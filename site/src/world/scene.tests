@@ -192,3 +192,33 @@ test "a wall that's put back twangs to both sides" {
   scene.advance(115)
   expect scene.posture().place(left_wall).x.is_near(-176.9, 0.1)
 }
+
+test "a kite starts as the piece in the hand, and ends joint for joint in its own gap" {
+  var scene = Scene()
+  stretch(edit scene, left_wall, 150.0)
+  (some(held), some(piece)) = (scene.grip, scene.held_piece()) else panic("nothing is held")
+  in_hand = held.stretch(piece, scene.posture())
+  home = schoolhouse.joints[piece.from..=piece.to]
+  expect scene.let_go() == piece
+  for i, joint in scene.fleet.kites[0].joints(scene.sky, home) {
+    expect joint.distance_to(in_hand[i]) < 0.001
+  }
+
+  scene.advance(each(0, 300, 3000))
+  scene.reel(piece.knot)
+  scene.advance(699)
+  for i, joint in scene.fleet.kites[0].joints(scene.sky, home) {
+    expect joint.distance_to(home[i]) < 0.01
+  }
+}
+
+test "a school that has torn loose is drawn off the street, at its flight's height" {
+  var scene = Scene()
+  for at in geometry.line([(-278, -56), (278, -56), (0, -282), (0, -110)]) {
+    expect fling(edit scene, at, 300.0) == 220
+  }
+
+  scene.advance(30_000)
+  expect scene.phase() == :arrived and scene.height.is_near(4000.0, 0.1)
+  expect scene.posture().place(Point {}).y < -59.9
+}
