@@ -28,8 +28,6 @@ pub fn Fleet.launch(edit self, piece: Piece, take throw: Throw, perch: Perch) ->
     kite.piece.has(kite.piece.knot) and not @tube.is_standing(kite.piece.knot)
   }
 
-  prove if @tube.can_fling(piece) { @tube.is_standing(piece.knot) }
-
   shape = @rarest_shape()
   outline = shapes.fold(shape, piece.size())
   if not @tube.fling(piece) { return false }

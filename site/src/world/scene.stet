@@ -230,6 +230,7 @@ pub fn Scene.advance(edit self, ms: Int) {
 
   var done = 0
   while done < ms {
+    // Both claims hold of the time that has passed so far.
     invariant 0 <= done <= ms and has_moved_on(old @fleet, @fleet, done)
     invariant every left in 0..=3700 {
       if (old self).settles_within(left) { @settles_within(max(left - done, 0)) }
@@ -238,6 +239,8 @@ pub fn Scene.advance(edit self, ms: Int) {
     step_ms = min(ms - done, max_step_ms)
     spec before = @fleet
     @step(step_ms)
+
+    // This step and those before it add up to one longer wait.
     proof time_adds_up(old @fleet, before, @fleet, done, step_ms)
     done += step_ms
   }
