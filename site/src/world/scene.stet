@@ -154,6 +154,15 @@ pub fn Scene.let_go(edit self) -> Piece? {
     identical(@fleet, old @fleet)
   }
 
+  // The new kite stays out, and the others are left as they were.
+  claim every i, kite in @fleet.kites {
+    if i < old @fleet.kites.size {
+      identical(kite, (old @fleet).kites[i])
+    } else {
+      kite.is_flying()
+    }
+  }
+
   // The forecast always comes true.
   claim old @forecast() == if result is none { none } else { some(@balance) }
 
