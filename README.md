@@ -17,16 +17,21 @@ It's written in Stet, whose pages are experimental. This one has only been tried
 
 ## The rules that it keeps
 
-The proofs are about whole numbers: links of tube, forces, angles and places on the floor. Turning those into a picture uses floating point, and is only tested.
+The proofs are about whole numbers: links of tube, forces, angles, times and places on the floor. They cover the scene, whatever a handler asks of it. They stop where a pointer or a key becomes a link or a knot, and where those numbers become a picture. Both of those use floating point, and are only tested.
 
 | Rule | Proved | Only tested |
 |-|-|-|
-| The amount of tube never changes. | Each link is in the building or in exactly one kite, and they always add up to the whole. | A folded kite's outline and tail are drawn as long as its piece. |
-| Reeling in a kite restores exactly its piece. | It puts back that piece's links and changes no others. A fling and then a reel leave the tube as it was. | The kite that's clicked is the one that's reeled, and every joint is drawn back in its place. |
-| Each kite pulls at its own knot. | The tilt is in proportion to the sum of each kite's size times its knot's distance from the middle, up to 18°. One more kite never lowers the side that it's tied to. | The school is weighed again after each change, and is drawn at that tilt. |
-| Even the wildest fling wobbles to rest. | A wobble weakens at every step, is exactly still after three seconds, and stays still. | After that, a kite lies in the same place however hard it was thrown. It goes on bobbing in the wind. |
-| No child ever falls out. | Every child and desk is always between the walls, and on a crooked floor none starts to slide uphill. | They do slide, pile up and go back to their seats, and the walls that are drawn are those walls. |
-| It takes the right balance to fly. | The school tears loose and climbs exactly when it's light and level, until it reaches the top. It loses height only when it's too heavy. | How lift and weight are added up, and what the gauges and the advice show. |
+| The amount of tube never changes. | Each link is in the building or in exactly one kite, and they always add up to the whole schoolhouse. | A folded kite's outline and tail are drawn as long as its piece. |
+| A kite is tethered where it was pinched. | Letting go of a taut grip always makes one kite, whose knot is the pinched link, and leaves the others alone. Nothing else makes one. The forecast is exactly the balance just after letting go. | Which link is under the pointer, when a grip is taut, how much tube a stretch asks for, and where the knot is drawn. |
+| Reeling in a kite restores exactly its piece. | Reeling a knot brings home that kite and no other, after 700 ms. That puts back its piece's links and changes no others. A fling and then a reel leave the tube as it was. | The kite that's clicked or tapped is the one that's reeled, and every joint is drawn back in its place. |
+| Each kite pulls at its own knot. | The balance is always that of the kites that are out now. Its tilt is in proportion to the sum of each kite's size times its knot's distance from the middle, up to 18°. One more kite never lowers the side that it's tied to. The school rocks about that tilt, and never past 18°. | Each link's distance from the middle. The school is drawn at the rocking's angle, which never jumps. |
+| Even the wildest fling wobbles to rest. | A wobble weakens at every step. Left alone for three seconds, in frames of any length, every kite's wobble and every twang is over, and the school is at its balance's tilt. A kite on its way home may add 700 ms. | The page passes on each frame's time. After that, the walls are drawn straight, and a kite lies in the same place however hard it was thrown. It goes on bobbing in the wind. |
+| No child ever falls out. | There are always seven children and four desks, and each one's place is between the walls. Given the edges of a figure and of the bulging walls, it's pushed inside by the least that will do, if it fits at all. | Measuring those edges. Every figure is painted, and lies inside the drawn room as it leans and waves, while the walls bulge and twang. |
+| They slide downhill. | Until the rocking floor is within 3° for good, nobody who's still or going downhill moves uphill, and nobody gains speed uphill except by bouncing at the bottom. Past 3°, nobody stands still short of the bottom. | They pile up, and walk back to their seats on a level floor. |
+| It takes the right balance to fly. | The lift is two for each link that's flying, and the weight is the standing links plus 500 for the class. The school tears loose and climbs exactly when that balance is light and level, until it reaches the top. It loses height only when it's too heavy. | What the gauges and the advice show, and the height that's drawn. |
+| A kite at rest is in view. | The same push, given the edges of a kite and of the window. | Measuring those edges. Every shape is in view from tip to tail, in four windows, as the wind turns. A kite may leave the window while it's still wobbling. |
+
+The claims are about calls that return. So they assume that weighing the school and making the forecast don't panic, and indexes, overflow and each `require` are checked at run time wherever they aren't proved.
 
 Page tests drive the mouse, fingers and keys in Chromium, and read back the gauges and the canvas's pixels. They run the code for sound, but nobody has listened to it.
 
@@ -34,15 +39,16 @@ Page tests drive the mouse, fingers and keys in Chromium, and read back the gaug
 
 - As in a real sign, the tube is blacked out where it crosses from one part to the next. Those stretches count, and light up in a kite.
 - Only the kites' pull tips the school. The weight that a piece takes away doesn't, so the knots alone explain the tilt.
-- The tube is mounted on dark glass, which holds the children in even when a wall has been flung.
+- The gauges and the flight go by the tilt that the school will rest at. The children go by the tilt that's drawn, as it rocks. At 18° it bounces back.
+- The tube is mounted on dark glass, which holds the children in even when a wall has been flung or is being pulled across them. However many twangs there are at once, it bulges no more than it would for two.
 - The wind moves the kites and the rain, and never the balance. If the device asks for less motion, the wind, the rain and the signs hold still.
 
 ## The code
 
 | In site/src | |
 |-|-|
-| rules/ | The tube, the balance, the wobble, the classroom and the flight, with their claims |
-| world/ | The shapes and the motion, which know nothing of the browser. scene.stet joins them to the rules |
+| rules/ | The tube, the balance, the wobble, the rocking, the classroom, the flight and the push between edges, with their claims |
+| world/ | The shapes and the motion, which know nothing of the browser. scene.stet joins them to the rules, and it and fleet.stet have the claims about the whole toy |
 | paint/ | The canvas. picture.stet paints a frame from back to front |
 | play.stet | The page's state, and what a person can do to it |
 | app.stet, dashboard.stet, keys.stet | The views |
