@@ -1,3 +1,5 @@
+import ./camera { Camera }
+
 const left_wall = Point { x: -200.0, y: -100.0 }
 const right_wall = Point { x: 200.0, y: -100.0 }
 
@@ -60,6 +62,21 @@ test "a finger can pick out a small kite that flies just over the spire" {
   scene.advance(3000)
   expect scene.target_at(point(0.0, -560.0), 170.0) is some(:kite(_))
   expect scene.target_at(point(0.0, -420.0), 170.0) is some(:link(_))
+}
+
+test "a click on a kite's edge or its tail finds that kite, and not its neighbor" {
+  var scene = Scene()
+  scene.sky.camera = Camera { width: 800.0, height: 800.0 }
+  for at in geometry.line([(-278, -56), (278, -56), (0, -282), (0, -110)]) {
+    expect fling(edit scene, at, 300.0) == 220
+  }
+
+  scene.advance(4000)
+  diamond = scene.fleet.kites[0]
+  joints = diamond.joints(scene.sky, diamond.throw.joints)
+
+  // Joint 30 is nearer to the fish's middle than to its own, but 33 units clear of the fish.
+  expect scene.target_at(joints[each(30, 200)], 30.0) == :kite(diamond.piece.knot)
 }
 
 type Move = pinch(u16) | pull(i16, i16) | fling(u16, i16, i16) | let_go | drop | reel(u8) | wait(u8)
