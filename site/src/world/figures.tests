@@ -1,4 +1,5 @@
 import ./blueprint { Link, Part, schoolhouse }
+import ./helpers { is_inside }
 
 test "seven children and four desks are drawn, each at its seat" {
   scene = Scene()
@@ -7,19 +8,6 @@ test "seven children and four desks are drawn, each at its seat" {
   expect feet.map(at => at.x.round().to_int_clamped())
     == [-160, -112, -64, 0, 64, 112, 160, -140, -86, 86, 140]
   expect feet.all(at => -6.0 < at.y < -3.0)
-}
-
-// A ray from a point crosses an outline an odd number of times just if the point is inside it.
-fn is_inside(at: Point, outline: [Point]) -> Bool {
-  var crossings = 0
-  for i in 1..outline.size {
-    (a, b) = (outline[i - 1], outline[i])
-    if (a.y > at.y) != (b.y > at.y) and at.x < a.x + (b.x - a.x) * (at.y - a.y) / (b.y - a.y) {
-      crossings += 1
-    }
-  }
-
-  crossings % 2 == 1
 }
 
 fn links_of(part: Part) -> List<Int> {

@@ -1,4 +1,5 @@
 import ./camera { Camera }
+import ./helpers { is_inside }
 
 const left_wall = Point { x: -200.0, y: -100.0 }
 const right_wall = Point { x: 200.0, y: -100.0 }
@@ -238,4 +239,54 @@ test "a school that has torn loose is drawn off the street, at its flight's heig
   scene.advance(30_000)
   expect scene.phase() == :arrived and scene.height.is_near(4000.0, 0.1)
   expect scene.posture().place(Point {}).y < -59.9
+}
+
+type Flings = List<(u16, u8)> where it.size <= 8
+
+// The scene once it has settled, in a window that's narrow enough for the kites to crowd.
+fn crowded_sky(flings: Flings) -> Scene {
+  var scene = Scene()
+  scene.sky.camera = Camera { width: 800.0, height: 800.0 }
+  for (choice, slack) in flings {
+    link = Int(choice) * 37 % schoolhouse.links.size
+    if scene.fleet.tube.is_standing(link) { fling_link(edit scene, link, 280.0 - F64(slack)) }
+  }
+
+  scene.advance(3000)
+  scene
+}
+
+test "wherever a press lands, it finds what's drawn there" (flings: Flings, seconds: u8) {
+  var scene = crowded_sky(flings)
+  scene.sky.seconds = F64(seconds)
+  (kites, reach) = (scene.fleet.kites, 30.0)
+  drawn = kites.map(kite => kite.joints(scene.sky, kite.throw.joints))
+  for own, kite in kites {
+    for joint in 0..drawn[own].size by 17 {
+      // These are on the kite's tube, and a little to each side of it.
+      at = drawn[own][joint].toward(kite.center(scene.sky), F64(joint % 3 - 1) / 4.0)
+      gaps = List.filled_by(kites.size, i => gap_to(drawn[i], kites[i].outline.size, at))
+      is_on_a_kite = gaps.has(0.0)
+      match scene.target_at(at, reach) {
+        none => expect not is_on_a_kite
+        some(:link(link)) =>
+          expect not is_on_a_kite or scene.posture().joint(link).distance_to(at) < 10.0
+        some(:kite(knot)) => {
+          found = kites.find_where(other => other.piece.knot == knot) else panic("no such kite")
+          off_center = kites[found].center(scene.sky).distance_to(at)
+          if is_on_a_kite {
+            expect gaps[found] <= 5.0 or off_center <= 10.0
+          } else {
+            expect gaps[found] <= reach
+          }
+        }
+      }
+    }
+  }
+}
+
+// How far a point is from a kite's tube, or 0 if it's on the sail.
+fn gap_to(joints: [Point], outline_size: Int, at: Point) -> F64 {
+  if is_inside(at, joints[..outline_size]) { return 0.0 }
+  joints.map(joint => joint.distance_to(at)).min() else panic("a kite has joints")
 }
