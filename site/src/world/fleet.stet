@@ -127,18 +127,24 @@ pub proof fn reeling_restores_just_its_piece(
   }
 }
 
-// The knot of the flying kite that's under a point, or the nearest if several are. A small one
-// counts from `reach` away.
+// The knot of the flying kite that's under a point, or failing that, just beside it. Where several
+// overlap, it's the one whose middle is nearest. A small one counts from `reach` away.
 pub fn Fleet.kite_at(self, at: Point, reach: F64, sky: Sky) -> Int? {
-  var hits = List<(F64, Int)>()
+  near_miss = reach / 3.0
+  var hits = List<Hit>()
   for kite in @kites {
     // One that's still leaving the hand would be caught by the next pinch.
-    if kite.folding() < 1.0 { continue }
-    distance = kite.center(sky).distance_to(at)
-    if kite.is_flying() and distance <= max(kite.radius(), reach) {
-      hits.push((distance, kite.piece.knot))
+    if kite.folding() < 1.0 or not kite.is_flying() { continue }
+    off_center = kite.center(sky).distance_to(at)
+
+    // A scrap is too small to hit exactly, and may be in front of a larger kite.
+    gap = if off_center <= near_miss { 0.0 } else { kite.gap_to(at, sky) }
+    if gap <= near_miss or off_center <= reach {
+      hits.push(Hit { knot: kite.piece.knot, gap, off_center })
     }
   }
 
-  hits.min_by(hit => hit.0).map(hit => hit.1)
+  hits.min_by(hit => (hit.gap, hit.off_center))?.knot
 }
+
+data Hit { knot: Int, gap: F64, off_center: F64 }

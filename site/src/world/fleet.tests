@@ -107,6 +107,15 @@ test "a full-size kite at the top of the window still bobs, and is found where i
   expect heights.any(y => (y - heights[0]).abs() > 7.0)
 }
 
+test "a scrap can be picked out in front of a large kite" {
+  var fleet = one_kite(Point {})
+  beside = Perch { across: 0.05, up: 1.0 }
+  expect fleet.launch(Piece { from: 100, knot: 100, to: 101 }, fleet.kites[0].throw, beside)
+  wait(edit fleet, 3000)
+  at = fleet.kites[1].center(Sky {}) - point(9.0, 0.0)
+  expect fleet.kites[0].gap_to(at, Sky {}) == 0.0 and fleet.kite_at(at, 30.0, Sky {}) == 100
+}
+
 test "where two kites overlap, the nearer one is found" {
   var fleet = one_kite(Point {})
   beside = Perch { across: 0.05, up: 1.0 }

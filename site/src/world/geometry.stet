@@ -52,6 +52,19 @@ pub fn length_of(path: [Point]) -> F64 {
   length
 }
 
+// Whether a closed path winds round a point, which is where a canvas would fill it.
+pub fn encloses(path: [Point], at: Point) -> Bool {
+  var turns = 0
+  for i in 1..path.size {
+    (from, to) = (path[i - 1] - at, path[i] - at)
+    sweep = from.x * to.y - from.y * to.x
+    if from.y <= 0.0 < to.y and sweep > 0.0 { turns += 1 }
+    if to.y <= 0.0 < from.y and sweep < 0.0 { turns -= 1 }
+  }
+
+  turns != 0
+}
+
 // The points that cut a path into `parts` stretches of equal length, including both its ends.
 pub fn divide(path: [Point], parts: Int) -> List<Point> {
   require path.size >= 2 and parts >= 1

@@ -1,12 +1,13 @@
 // One kite's journey: it twangs out of the hand, folds, rides the wind, and may be reeled back.
 import ../rules/tube { Piece }
 import ../rules/wobble { StepMs, Wobble }
-import ./geometry { Point, ease, point, polar }
+import ./geometry { Point, ease, encloses, point, polar }
 import ./shapes { Shape }
 import ./sky { Perch, Sky }
 
 const folding_ms = 650.0
 pub const reeling_ms = 700
+const glow_radius = 5.0
 
 // A kite rests this far from the edges of the window, which leaves room for its drift and its glow.
 const clearance = Point { x: 32.0, y: 15.0 }
@@ -58,8 +59,6 @@ pub fn Kite.homecoming(self) -> F64 { ease(F64(@reeled_ms else 0), 0.0, F64(reel
 // How far it has folded, from 0 to 1.
 pub fn Kite.folding(self) -> F64 { ease(F64(@wobble.age_ms), 0.0, folding_ms) }
 
-pub fn Kite.radius(self) -> F64 { @outline.map(joint => joint.length()).max() else 0.0 }
-
 // Each kite has its own clock, so that they don't all bob together.
 fn Kite.seconds(self, sky: Sky) -> F64 { sky.seconds + F64(@piece.knot) }
 
@@ -79,6 +78,15 @@ fn Kite.center_of(self, folded: [Point], sky: Sky) -> Point {
   rest = sky.place_in_view(@perch, folded, clearance) + drift
   spring = (@throw.hand - rest) * @wobble.swing(1500.0) + @throw.recoil * @wobble.ring(900.0)
   rest + spring * @wobble.strength()
+}
+
+// How far a point is from the kite once it has folded. That's 0 on its sail, its edge and its tail.
+pub fn Kite.gap_to(self, at: Point, sky: Sky) -> F64 {
+  folded = @folded(sky)
+  spot = at - @center_of(folded, sky)
+  if encloses(folded[..@outline.size], spot) { return 0.0 }
+  nearest = folded.map(joint => joint.distance_to(spot)).min() else panic("a kite has joints")
+  max(nearest - glow_radius, 0.0)
 }
 
 // Where its joints are on the stage. `home` is where they belong in the building.

@@ -75,11 +75,12 @@ pub fn Scene.posture(self) -> Posture {
   Posture(@angle(), @looseness, tugs)
 }
 
-// Where a kite is close to the building, it takes a direct hit to get the tube.
+// The nearest kite or link. Where a kite covers the building, a direct hit gets the tube.
 pub fn Scene.target_at(self, at: Point, reach: F64) -> Target? {
-  if @link_near(at, reach / 3.0) is some(link) { return :link(link) }
-  if @fleet.kite_at(at, reach, @sky) is some(knot) { return :kite(knot) }
-  :link(try @link_near(at, reach))
+  nearest = @link_near(at, reach)
+  gap = nearest.map(link => @posture().joint(link).distance_to(at)) else reach
+  if gap >= reach / 3.0 and @fleet.kite_at(at, gap, @sky) is some(knot) { return :kite(knot) }
+  :link(try nearest)
 }
 
 // The standing link that's nearest to a point, if one is within reach.
