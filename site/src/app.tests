@@ -116,6 +116,17 @@ test "the wet street mirrors the school" {
   expect color_at(tab, 0, 52).b > color_at(tab, 20, 52).b + 50
 }
 
+test "a piece that's let go over the street doesn't vanish into it" {
+  tab = open_school()
+  tab.set_frame_rate(50)
+  stretch(tab, 0, -282, -400)
+  wait(260ms)
+  expect is_lit(tab, 0, 118)
+  tab.pointer_up()
+  wait(20ms)
+  expect List.filled_by(20, i => 3 * i - 30).any(x => is_lit(tab, x, 40))
+}
+
 test "a balanced fleet flies the school to the sunrise, and reeling it in lands it whole" {
   set_time_limit(120s)
   tab = open_school()
