@@ -1,7 +1,12 @@
-import test_tabs { TestColor, css, wait }
+import test_tabs { BrowserTab, TestColor, css, wait }
 import ./helpers {
   color_at, fling, has_kites, is_lit, open_school, point_at, screen_x, screen_y, stage, stretch,
 }
+import ./world/blueprint { schoolhouse }
+import ./world/camera { Camera }
+import ./world/geometry { Point, point }
+import ./world/scene as scenes { Scene }
+import ./world/sky { Sky }
 
 with test_tabs
 
@@ -125,6 +130,46 @@ test "a piece that's let go over the street doesn't vanish into it" {
   tab.pointer_up()
   wait(20ms)
   expect List.filled_by(20, i => 3 * i - 30).any(x => is_lit(tab, x, 40))
+}
+
+// Those of the joints that aren't painted as neon. Every hue of it has one channel at full
+// strength, which its reflection hasn't.
+fn unlit(tab: BrowserTab, joints: [Point]) -> List<Point> {
+  joints.filter(at => {
+    color = color_at(tab, at.x.round().to_int_clamped(), at.y.round().to_int_clamped())
+    max(color.r, max(color.g, color.b)) <= 215
+  })
+}
+
+test "whichever way it's pulled, the tube is painted wherever the scene has it" {
+  set_time_limit(120s)
+  (x, y, to_x, to_y) = each((0, -122, 0, 200), (-278, -58, -500, 150), (334, -104, 500, -400))
+  tab = open_school()
+  tab.set_frame_rate(50)
+  point_at(tab, x, y)
+  tab.pointer_down()
+  point_at(tab, to_x, to_y)
+  wait(260ms)
+
+  // This scene is given the same pull as the page's.
+  var scene = Scene()
+  scene.sky = Sky { camera: Camera { width: 800.0, height: 460.0 }, seconds: 1.0 }
+  hand = point(F64(x), F64(y))
+  some(:link(knot)) = scene.target_at(hand, 10.0) else panic("there's no tube there")
+  scene.pinch(knot, hand)
+  scene.pull_to(point(F64(to_x), F64(to_y)))
+  piece = scene.held_piece() else panic("nothing is held")
+  lit = List
+    .filled_by(schoolhouse.links.size / 20, i => 20 * i)
+    .filter(link => schoolhouse.links[link].is_lit and not piece.has(link))
+  expect unlit(tab, lit.map(link => scene.posture().joint(link))) == []
+
+  tab.pointer_up()
+  wait(20ms)
+  expect scene.let_go() == piece
+  scene.advance(20)
+  flung = scene.fleet.kites[0].joints(scene.sky, scene.posture().joints(piece.from, piece.to))
+  expect unlit(tab, flung.chunks(10).map(joints => joints[0])) == []
 }
 
 test "a balanced fleet flies the school to the sunrise, and reeling it in lands it whole" {
