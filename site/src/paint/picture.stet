@@ -2,6 +2,7 @@
 import browser
 import ../world/camera { Camera }
 import ./brush { Pen, copy_halved, resize, scratch_pen }
+import ../world/posture { Posture }
 import ../world/scene { Scene, Target }
 import ./clouds
 import ./homework
@@ -34,11 +35,26 @@ pub fn Easel.paint(self, scene: Scene, target: Target?) {
   kites.paint(pen, scene, posture, target)
   homework.paint(pen, scene, posture)
   street.paint(pen, @blurs[0], scene.sky, scene.height)
+  paint_over_street(pen, scene, posture, target)
   street.paint_threads(pen, scene, posture)
   clouds.paint_near(pen, scene.sky, scene.height)
   school.paint_hand(pen, scene, posture, target)
   rain.paint(pen, scene.sky, scene.height)
   @bloom(1.0 - 0.85 * sunrise.daylight(scene.height))
+}
+
+// The street has to be painted after what it mirrors, and so covers any of that which has been
+// pulled below the curb. This paints that part again.
+fn paint_over_street(pen: Pen, scene: Scene, posture: Posture, target: Target?) {
+  (camera, top) = (scene.sky.camera, scene.height + street.curb)
+  if top >= camera.bottom() { return }
+  pen.save()
+  pen.begin_path()
+  pen.rect(-camera.right(), top, 2.0 * camera.right(), camera.bottom() - top)
+  pen.clip()
+  school.paint(pen, scene, posture)
+  kites.paint(pen, scene, posture, target)
+  pen.restore()
 }
 
 // Sizes the canvas for the window, and has the pen draw in the stage's units.
