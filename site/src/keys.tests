@@ -1,5 +1,5 @@
 import test_tabs { BrowserTab, css, wait }
-import ./helpers { fling, has_kites, open_school, stretch }
+import ./helpers { fling, has_kites, is_lit, open_school, stretch }
 
 with test_tabs
 
@@ -15,6 +15,16 @@ test "the arrow keys pinch, stretch and fling, and skip a part that has gone" {
   expect tab.texts(css(".ledger dd")) == ["164.2 m", "13.2 m"]
   press_all(tab, "left right")
   expect tab.is_visible("Now stretch the door…")
+}
+
+test "a pinch by the keys isn't left behind in the air as the school tips" {
+  tab = open_school()
+  press_all(tab, "left left left left left down down down down down up right right")
+  wait(4s)
+  expect tab.is_visible("Now stretch the left wall…")
+
+  // This is where the middle of the wall was, before the flag's kite lifted it.
+  expect not is_lit(tab, -200, -76)
 }
 
 test "Backspace, pressed twice in a hurry, reels in the two newest kites" {
