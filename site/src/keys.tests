@@ -1,5 +1,8 @@
 import test_tabs { BrowserTab, css, wait }
-import ./helpers { fling, has_kites, is_lit, open_school, stretch }
+import ./helpers { color_at, fling, has_kites, is_lit, open_school, stretch }
+import ./world/blueprint { Part }
+import ./world/geometry { point }
+import ./world/scene as scenes { Scene }
 
 with test_tabs
 
@@ -25,6 +28,40 @@ test "a pinch by the keys isn't left behind in the air as the school tips" {
 
   // This is where the middle of the wall was, before the flag's kite lifted it.
   expect not is_lit(tab, -200, -76)
+}
+
+// Pinches a part and stretches it, by the keys on the page and directly in `scene`.
+fn stretch_both(tab: BrowserTab, edit scene: Scene, part: Part, presses: Int) {
+  while not tab.is_visible("Now stretch {part.label}…") { tab.press("right") }
+  for _ in 0..presses { tab.press("down") }
+  expect scene.pinch_part(part)
+  start = scene.grip?.start else panic("nothing is held")
+  scene.pull_to(start + point(0.0, 55.0 * F64(presses)))
+}
+
+test "as the school tips or takes off, the keys' ring stays the same way from its link" {
+  set_time_limit(120s)
+  (flung, presses): (List<Part>, Int) =
+    each(([:flag], 0), ([:tree], 2), ([:left_fence, :clock, :door, :right_fence], 1))
+  tab = open_school()
+  var scene = Scene()
+  for part in flung {
+    stretch_both(tab, edit scene, part, 5)
+    tab.press("up")
+    expect scene.let_go() is not none
+  }
+
+  stretch_both(tab, edit scene, :word, presses)
+  held = copy scene.grip else panic("nothing is held")
+  for _ in 0..3 {
+    wait(750ms)
+    scene.advance(750)
+    ring = scene.posture().joint(held.knot) + held.pull()
+    color = color_at(tab, ring.x.round().to_int_clamped(), ring.y.round().to_int_clamped())
+    expect (color.r, color.g, color.b) == (255, 255, 255)
+  }
+
+  expect scene.posture().joint(held.knot).distance_to(held.start) > 25.0
 }
 
 test "Backspace, pressed twice in a hurry, reels in the two newest kites" {
