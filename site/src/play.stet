@@ -34,6 +34,7 @@ pub fn advance(ms: Int, camera: Camera) {
 
   (was_loose, was_at_summit) = (@scene.flight.is_loose(), @scene.phase() == :arrived)
   @scene.advance(ms)
+  carry_grip_of_keys()
   if @scene.flight.is_loose() and not was_loose { sound.school_bell() }
   if @scene.phase() == :arrived and not was_at_summit { sound.sunrise() }
 }
@@ -102,6 +103,15 @@ pub fn pinch_next_part(direction: Int) {
     @part = Part.all[(Int(@part) + direction).floor_mod(Part.all.size)]
     if @scene.pinch_part(@part) { return }
   }
+}
+
+// No pointer holds the keys' hand in one place, so it rides along with the link that it pinched.
+fn carry_grip_of_keys() {
+  if @holder is not none { return }
+  grip = @scene.grip else return
+  start = @scene.posture().joint(grip.knot)
+  @scene.pinch(grip.knot, start)
+  @scene.pull_to(start + grip.pull())
 }
 
 pub fn stretch_by_key() {
