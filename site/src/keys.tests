@@ -77,6 +77,16 @@ test "Backspace, pressed twice in a hurry, reels in the two newest kites" {
   expect has_kites(tab, "0 kites")
 }
 
+test "the keys can reel in an older kite, as the advice says to, and keep the newer ones" {
+  tab = open_school()
+  fling(tab, -200, -100, 150)
+  fling(tab, 0, -282, 50)
+  expect tab.has_text(css(".advice"), "reel in a kite tied on the left")
+  press_all(tab, "shift+right backspace")
+  wait(1s)
+  expect tab.texts(css(".ledger dd")) == ["173.4 m", "4.0 m"]
+}
+
 test "the arrows leave the mouse's piece alone, but Escape puts it back" {
   tab = open_school()
   stretch(tab, -200, -100, 150)
