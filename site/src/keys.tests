@@ -87,6 +87,24 @@ test "the keys can reel in an older kite, as the advice says to, and keep the ne
   expect tab.texts(css(".ledger dd")) == ["173.4 m", "4.0 m"]
 }
 
+test "the keys go round every kite from left to right, and reel in just the one that's named" {
+  set_time_limit(120s)
+  (key, presses) = (each("shift+right", "shift+left"), each(1..=4))
+  tab = open_school()
+  fling(tab, 200, -100, 150)
+  fling(tab, -166, -120, 100)
+  fling(tab, 0, -282, 50)
+  for _ in 0..presses { tab.press(key) }
+
+  // The left window comes last along the tube, and was flung second.
+  kites = [("the left window", "16.0 m"), ("the clock", "20.0 m"), ("the right wall", "12.0 m")]
+  (part, others) = kites[(if key == "shift+right" { presses - 1 } else { -presses }).floor_mod(3)]
+  expect tab.texts(css(".advice")) == ["Press Backspace to reel this kite back into {part}."]
+  tab.press("backspace")
+  wait(1s)
+  expect tab.texts(css(".ledger dd"))[1] == others
+}
+
 test "the arrows leave the mouse's piece alone, but Escape puts it back" {
   tab = open_school()
   stretch(tab, -200, -100, 150)
