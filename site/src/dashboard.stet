@@ -16,7 +16,9 @@ pub view Dashboard() {
 
   <div class="dashboard">
     if play.scene.phase() == :arrived { <h2 class="finale">"School's out!"</h2> }
-    <p role="status" class="advice">{words.advice(play.scene, play.target)}</p>
+    <p role="status" class="advice">
+      {words.advice(play.scene, play.target, play.is_aimed_by_keys)}
+    </p>
     <div class="panel">
       <dl class="gauges" class.forecast={@forecast is not none}>
         <LiftGauge balance={@shown}/>

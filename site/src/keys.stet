@@ -3,7 +3,17 @@ import widgets/dialog
 import widgets/shortcuts { Command }
 import ./play
 
-type Action = previous_part | next_part | stretch | fling | drop | reel_newest | reel_all | help
+type Action =
+  | previous_part
+  | next_part
+  | stretch
+  | fling
+  | drop
+  | previous_kite
+  | next_kite
+  | reel
+  | reel_all
+  | help
 
 const commands = [
   Command { id: Action.previous_part, label: "Pinch a part to the left", keys: "left" },
@@ -11,7 +21,9 @@ const commands = [
   Command { id: Action.stretch, label: "Stretch it further", keys: "down" },
   Command { id: Action.fling, label: "Fling it", keys: "up" },
   Command { id: Action.drop, label: "Put it back", keys: "escape" },
-  Command { id: Action.reel_newest, label: "Reel in the newest kite", keys: "backspace" },
+  Command { id: Action.previous_kite, label: "Choose a kite tied to the left", keys: "shift+left" },
+  Command { id: Action.next_kite, label: "Choose a kite tied to the right", keys: "shift+right" },
+  Command { id: Action.reel, label: "Reel in that kite, or the newest", keys: "backspace" },
   Command { id: Action.reel_all, label: "Reel in every kite", keys: "r" },
   Command { id: Action.help, label: "Show this help", keys: "?" },
 ]
@@ -27,7 +39,9 @@ pub fn press(event: KeyEvent) {
     :stretch => play.stretch_by_key()
     :fling => play.fling_by_key()
     :drop => play.drop_grip()
-    :reel_newest => play.reel_newest()
+    :previous_kite => play.choose_next_kite(-1)
+    :next_kite => play.choose_next_kite(1)
+    :reel => play.reel_by_key()
     :reel_all => play.reel_all()
     :help => open_help()
   }

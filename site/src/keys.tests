@@ -105,6 +105,15 @@ test "the keys go round every kite from left to right, and reel in just the one 
   expect tab.texts(css(".ledger dd"))[1] == others
 }
 
+test "a chosen kite is forgotten once the keys do something else" {
+  set_time_limit(120s)
+  tab = open_school()
+  press_all(tab, "shift+left right down up shift+left")
+  expect tab.has_text(css(".advice"), "Press Backspace")
+  press_all(tab, each("escape", "backspace", "r", "right down up"))
+  expect not tab.has_text(css(".advice"), "Press Backspace")
+}
+
 test "the arrows leave the mouse's piece alone, but Escape puts it back" {
   tab = open_school()
   stretch(tab, -200, -100, 150)

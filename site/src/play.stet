@@ -1,6 +1,6 @@
 // The page's state, and what a person can do to it.
 import ./sound
-import ./world/blueprint { Part }
+import ./world/blueprint { Part, arms }
 import ./world/camera { Camera }
 import ./world/geometry { Point, point }
 import ./world/scene as scenes { Scene, Target }
@@ -14,9 +14,17 @@ const stretch_per_key = Point { y: 55.0 }
 
 pub var scene = Scene()
 
-// Where the mouse is resting on the stage, and what it would take hold of there.
-var hover: Point? = none
-pub live target = if @hover is some(at) { target_at(at, mouse_reach) } else { none }
+// Where the mouse is resting on the stage, or the kite that the keys have chosen since it moved.
+type Aim = nowhere | mouse(Point) | kite(knot: Int)
+var aim = Aim.nowhere
+pub live is_aimed_by_keys = @aim is :kite(_)
+
+// What would be taken hold of there.
+pub live target: Target? = match @aim {
+  :mouse(at) => target_at(at, mouse_reach)
+  :kite(knot) if flying_knots().has(knot) => :kite(knot)
+  else => none
+}
 
 // The pointer that holds the tube. Any other is ignored until it lets go.
 var holder: Int? = none
@@ -47,7 +55,7 @@ fn target_at(at: Point, reach: F64) -> Target? {
 
 pub fn press(event: PointerEvent) {
   if event.button != 0 or @holder is not none { return }
-  @hover = none
+  @aim = :nowhere
   @scene.drop_grip()
   match target_at(place_of(event), if event.touch { finger_reach } else { mouse_reach }) {
     some(:kite(knot)) => reel(knot)
@@ -63,11 +71,11 @@ pub fn move(event: PointerEvent) {
   if @holder == event.id {
     pull_to(place_of(event))
   } else if @scene.grip is none and not event.touch {
-    @hover = place_of(event)
+    @aim = :mouse(place_of(event))
   }
 }
 
-pub fn leave() { @hover = none }
+pub fn leave() { @aim = :nowhere }
 
 pub fn release(event: PointerEvent) {
   if @holder == event.id { let_go() }
@@ -92,13 +100,14 @@ fn let_go() {
 
 pub fn drop_grip() {
   @holder = none
+  if @aim is :kite(_) { @aim = :nowhere }
   @scene.drop_grip()
 }
 
 // Goes left or right to the next part that's still standing.
 pub fn pinch_next_part(direction: Int) {
   if @holder is not none { return }
-  @hover = none
+  @aim = :nowhere
   for _ in Part.all {
     @part = Part.all[(Int(@part) + direction).floor_mod(Part.all.size)]
     if @scene.pinch_part(@part) { return }
@@ -129,9 +138,27 @@ fn reel(knot: Int) {
   sound.reel()
 }
 
-pub fn reel_newest() {
-  newest = @scene.fleet.kites.last_where(kite => kite.is_flying()) else return
-  reel(newest.piece.knot)
+// The knots of the kites that aren't on their way home, from the oldest to the newest.
+fn flying_knots() -> List<Int> {
+  @scene.fleet.kites.filter_map(kite => if kite.is_flying() { Int(kite.piece.knot) } else { none })
+}
+
+// Goes to the kite that's tied next to the left or the right.
+pub fn choose_next_kite(direction: Int) {
+  knots = flying_knots().sorted_by(knot => (direction * arms[knot], direction * knot))
+  if @holder is not none or knots.is_empty() { return }
+  @scene.drop_grip()
+  chosen = knots.find_where(knot => @aim == :kite(knot)) else -1
+  @aim = :kite(knots[(chosen + 1) % knots.size])
+}
+
+pub fn reel_by_key() {
+  knots = flying_knots()
+  if @aim is :kite(chosen) and knots.has(chosen) {
+    reel(chosen)
+  } else if knots.last() is some(newest) {
+    reel(newest)
+  }
 }
 
 pub fn reel_all() {

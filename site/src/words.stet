@@ -4,13 +4,17 @@ import ./rules/flight { Phase }
 import ./world/blueprint { schoolhouse }
 import ./world/scene { Scene, Target }
 
-pub fn advice(scene: Scene, target: Target?) -> Text {
+pub fn advice(scene: Scene, target: Target?, is_aimed_by_keys: Bool) -> Text {
   if scene.grip is some(grip) {
     part = part_at(grip.knot)
     return if grip.is_taut() { "Let go to fling {part}!" } else { "Now stretch {part}…" }
   }
 
-  if target is some(:kite(knot)) { return "Click to reel this kite back into {part_at(knot)}." }
+  if target is some(:kite(knot)) {
+    how = if is_aimed_by_keys { "Press Backspace" } else { "Click" }
+    return "{how} to reel this kite back into {part_at(knot)}."
+  }
+
   if scene.fleet.kites.is_empty() and scene.phase() == :parked {
     return "Grab any part of the school, stretch it, and let go."
   }
