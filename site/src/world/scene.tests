@@ -80,6 +80,18 @@ test "a click on a kite's edge or its tail finds that kite, and not its neighbor
   expect scene.target_at(joints[each(30, 200)], 30.0) == :kite(diamond.piece.knot)
 }
 
+test "pinching part by part, as the keys do, can fling the whole tube" {
+  var scene = Scene()
+  for turn in 0..20 * Part.all.size {
+    if not scene.pinch_part(Part.all[turn % Part.all.size]) { continue }
+    start = scene.grip?.start else panic("nothing is held")
+    scene.pull_to(start + point(0.0, 55.0))
+    expect scene.let_go() is not none
+  }
+
+  expect scene.fleet.tube.links_standing() == 0
+}
+
 type Move = pinch(u16) | pull(i16, i16) | fling(u16, i16, i16) | let_go | drop | reel(u8) | wait(u8)
 
 fn play(edit scene: Scene, move: Move) {
