@@ -107,6 +107,12 @@ pub fn Scene.pinch(edit self, knot: Int, hand: Point) {
 
 // Pinches what's left of a part, near its middle. Returns false if it has all gone.
 pub fn Scene.pinch_part(edit self, part: Part) -> Bool {
+  claim result
+    == any i, link in schoolhouse.links { link.part == part and @fleet.tube.is_standing(i) }
+  claim if result {
+    @grip is some(held) and schoolhouse.links[held.knot].part == part
+  }
+
   var left = List<Int>()
   for i, link in schoolhouse.links {
     if link == (Link { part, is_lit: true }) and @fleet.tube.is_standing(i) { left.push(i) }
