@@ -5,7 +5,7 @@ import ../rules/flight { Flight, Phase, follows_the_balance }
 import ../rules/rocking { Rocking }
 import ../rules/tube { Piece, Tube }
 import ../rules/wobble { StepMs, Wobble, max_step_ms }
-import ./blueprint { Link, Part, arms, schoolhouse }
+import ./blueprint { Part, arms, schoolhouse }
 import ./fleet { Fleet, has_moved_on, is_reeled_at, time_adds_up }
 import ./geometry { Point, middle_of, mix, point }
 import ./grip { Grip }
@@ -105,7 +105,8 @@ pub fn Scene.pinch(edit self, knot: Int, hand: Point) {
   if @fleet.tube.is_standing(knot) { @grip = Grip { knot, start: hand, hand } }
 }
 
-// Pinches what's left of a part, near its middle. Returns false if it has all gone.
+// Pinches what's left of a part, near its middle, and where it's lit if any of it is. Returns false
+// if it has all gone.
 pub fn Scene.pinch_part(edit self, part: Part) -> Bool {
   claim result
     == any i, link in schoolhouse.links { link.part == part and @fleet.tube.is_standing(i) }
@@ -115,11 +116,13 @@ pub fn Scene.pinch_part(edit self, part: Part) -> Bool {
 
   var left = List<Int>()
   for i, link in schoolhouse.links {
-    if link == (Link { part, is_lit: true }) and @fleet.tube.is_standing(i) { left.push(i) }
+    if link.part == part and @fleet.tube.is_standing(i) { left.push(i) }
   }
 
-  middle = middle_of(left.map(link => schoolhouse.joints[link]))
-  knot = left.min_by(link => schoolhouse.joints[link].distance_to(middle)) else return false
+  lit = left.filter(link => schoolhouse.links[link].is_lit)
+  choices = if lit.is_empty() { left } else { lit }
+  middle = middle_of(choices.map(link => schoolhouse.joints[link]))
+  knot = choices.min_by(link => schoolhouse.joints[link].distance_to(middle)) else return false
   @pinch(knot, @posture().joint(knot))
   true
 }
