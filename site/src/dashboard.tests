@@ -43,6 +43,13 @@ test "the dashboard fits a phone" {
   expect not tab.overflows_horizontally(css(".panel"))
 }
 
+test "Mute is in reach on a small phone that's on its side" {
+  tab = open_school()
+  tab.resize(568, 320)
+  button = tab.bounding_box("Mute")
+  expect button.x + button.width <= 568.0
+}
+
 test "the offer to reel a kite in lasts only while the mouse is on it" {
   tab = open_school()
   fling(tab, 0, -282, -200)
