@@ -1,5 +1,6 @@
 import test_tabs { BrowserTab, css, wait }
 import ./helpers { fling, open_school, point_at, stretch }
+import ./world/camera { Camera }
 
 with test_tabs
 
@@ -48,6 +49,27 @@ test "Mute is in reach on a small phone that's on its side" {
   tab.resize(568, 320)
   button = tab.bounding_box("Mute")
   expect button.x + button.width <= 568.0
+}
+
+test "in any window, all of the dashboard is in view, and its panel is below the school" {
+  set_time_limit(120s)
+  tab = open_school()
+
+  // This brings up the longest advice and the widest readings.
+  fling(tab, -356, -100, 300)
+  for width in [320, 400, 568, 667, 900, 901] {
+    for height in [320, 400, 520, 521, 700] {
+      tab.resize(width, height)
+      camera = Camera { width: F64(width), height: F64(height) }
+      for box in tab.bounding_boxes(css(".advice, .panel, .panel dd, .panel button")) {
+        expect box.x >= 0.0 and box.x + box.width <= camera.width
+        expect box.y >= 0.0 and box.y + box.height <= camera.height
+      }
+
+      expect not tab.overflows_horizontally(css(".panel"))
+      expect tab.bounding_box(css(".panel")).y > camera.origin().y
+    }
+  }
 }
 
 test "the offer to reel a kite in lasts only while the mouse is on it" {
