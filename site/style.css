@@ -47,6 +47,7 @@ dialog.help p { color: #e6dcff; }
   position: absolute;
   inset: auto 0.5rem max(0.75rem, env(safe-area-inset-bottom));
   display: grid;
+  grid-template-columns: 100%;
   justify-items: center;
   gap: 0.5rem;
   pointer-events: none;
@@ -57,6 +58,7 @@ dialog.help p { color: #e6dcff; }
   display: flex;
   align-items: center;
   gap: 0.6rem 1.75rem;
+  max-width: 100%;
   padding: 0.6rem 0.75rem 0.6rem 1.25rem;
   border: 1px solid rgb(190 160 255 / 0.22);
   font-size: 0.85rem;
@@ -97,7 +99,13 @@ dialog.help p { color: #e6dcff; }
 @media (max-height: 520px) {
   .dashboard { bottom: 0.25rem; gap: 0.2rem; }
   .advice { padding-block: 0.1rem; font-size: 0.85rem; }
-  .panel { flex-wrap: nowrap; column-gap: 1rem; width: auto; padding-block: 0.2rem; font-size: 0.75rem; }
-  .gauges { width: auto; }
-  .gauge { width: 6rem; }
+  .panel { flex-wrap: wrap; gap: 0.2rem 1rem; width: auto; padding-block: 0.2rem; font-size: 0.75rem; }
+  .gauges { flex-grow: 1; width: auto; min-width: 0; }
+  .gauge { flex-grow: 1; width: 6rem; }
+}
+
+/* Another row would cover the school here, so only a screen reader gets the button's caption. */
+@media (max-height: 520px) and (max-width: 660px), (max-width: 350px) {
+  .panel { column-gap: 0.5rem; padding-inline: 0.75rem 0.25rem; }
+  .controls .caption { position: absolute; width: 1px; height: 1px; overflow: hidden; clip-path: inset(50%); }
 }

@@ -73,7 +73,7 @@ view Controls() {
 
   <div class="controls">
     <button class="ghost" disabled={play.scene.fleet.kites.is_empty()} on.click={play.reel_all()}>
-      <Icon name={icons.rotate_ccw}/>"Reel all in"
+      <Icon name={icons.rotate_ccw}/><span class="caption">"Reel all in"</span>
     </button>
     <button
       class="ghost icon"
