@@ -132,3 +132,13 @@ test "the help opens and closes, and the keys do nothing behind it" {
   tab.click("Got it")
   expect not tab.is_visible("How to fly a school") and has_kites(tab, "0 kites")
 }
+
+test "the help opens at its beginning, however short the window" {
+  (width, height) = each((800, 360), (320, 568))
+  tab = open_school()
+  tab.resize(width, height)
+  tab.click("Help")
+  expect tab.bounding_box(css("dialog h2")).y > tab.bounding_box(css("dialog")).y
+  tab.press("escape")
+  expect not tab.is_visible("How to fly a school")
+}
