@@ -41,6 +41,7 @@ canvas.pinching { cursor: grabbing; }
 @keyframes dawn { from { opacity: 0; } }
 
 dialog.help { background: #1b1040; border-color: rgb(190 160 255 / 0.3); }
+dialog.help h2 { outline: none; }
 dialog.help p { color: #e6dcff; }
 
 .dashboard {

@@ -55,7 +55,8 @@ pub fn open_help() {
 pub view Help() {
   if @is_help_open {
     <dialog.Dialog aria-label="How to play" class="help" on.close={@is_help_open = false}>
-      <h2>"How to fly a school"</h2>
+      // The focus would otherwise go to the button, and scroll the instructions out of sight.
+      <h2 tabindex="-1" autofocus>"How to fly a school"</h2>
       <p>
         "Drag any part of the tube and let go. The further you stretch it, the larger the kite. "
         "Click or tap a kite to reel it back in."
