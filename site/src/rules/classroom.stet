@@ -29,7 +29,7 @@ pub type Rider {
 // What the floor, as it's drawn, does to a rider in one step.
 pub spec fn follows_the_floor(before: Rider, after: Rider, floor: Rocking) -> Bool {
   tilt = floor.tilt()
-  if tilt.abs() <= 300 and floor.stays_level() { return true }
+  if tilt.abs() <= 300 and floor.stays_level() { return walks_to_seat(before, after) }
 
   // Nobody starts to slide uphill, or gains speed that way except by bouncing at the bottom.
   (if tilt >= 0 and before.speed >= 0 { after.place >= before.place })
@@ -38,14 +38,34 @@ pub spec fn follows_the_floor(before: Rider, after: Rider, floor: Rocking) -> Bo
       after.speed >= before.speed or after.place == after.rightmost
     })
     and (if tilt <= 0 { after.speed <= before.speed or after.place == after.leftmost })
-    // Nobody stands still halfway down a crooked floor.
-    and (if tilt > 300 and before.speed == 0 { after.speed > 0 or after.place == after.rightmost })
-    and (if tilt < -300 and before.speed == 0 { after.speed < 0 or after.place == after.leftmost })
+    // On a crooked floor, everybody gathers speed downhill until they get to the bottom.
+    and (if tilt > 300 {
+      after.speed >= min(before.speed + 100, 500_000) or after.place == after.rightmost
+    })
+    and (if tilt < -300 {
+      after.speed <= max(before.speed - 100, -500_000) or after.place == after.leftmost
+    })
+}
+
+spec fn walks_to_seat(before: Rider, after: Rider) -> Bool {
+  (after.place - before.seat).abs() <= max((before.place - before.seat).abs() - 1, 1)
+}
+
+// A rider goes as far as its speed takes it, unless it gets to an end. It bounces back from there
+// with at most a third of the speed that it had, or gained in this step.
+spec fn moves_at_its_speed(before: Rider, after: Rider, ms: Int) -> Bool {
+  bounce = (before.speed.abs() + 600 * ms) / 3
+  after.place == before.place + after.speed * ms / 1000
+    or (after.place == after.leftmost or after.place == after.rightmost)
+      and after.speed.abs() <= bounce
+      and (after.place - before.place).abs() <= 500 * ms
 }
 
 // On a crooked or rocking floor a rider slides, and on a level one it shuffles back to its seat.
 pub fn Rider.advance(edit self, ms: StepMs, floor: Rocking) {
   claim follows_the_floor(old self, self, floor)
+  claim moves_at_its_speed(old self, self, ms)
+  claim identical(self, Rider { ..old self, place: @place, speed: @speed })
 
   @speed = if not floor.stays_level() {
     (@speed + floor.tilt() * ms / 3).clamp(-top_speed, top_speed)
@@ -65,6 +85,15 @@ fn rebound(speed: Speed) -> Speed {
 pub type Classroom { pub readonly children: List<Rider>, pub readonly desks: List<Rider> }
   // Nobody and nothing is ever lost.
   claim @children.size == 7 and @desks.size == 4
+  // Nothing stops a rider but the wall, or the pile of those who are nearer to it.
+  claim piles_up(@children, 25) and piles_up(@desks, 40)
+
+spec fn piles_up(riders: [Rider], gap: Int) -> Bool {
+  every i, rider in riders {
+    rider.leftmost == -178_000 + i * gap * 1000
+      and rider.rightmost == 178_000 - (riders.size - 1 - i) * gap * 1000
+  }
+}
 
 pub fn Classroom.new() -> Classroom {
   Classroom {
@@ -88,14 +117,24 @@ fn row(seats: [Int], gap: Int) -> List<Rider> {
   riders
 }
 
-pub spec fn all_follow_the_floor(before: Classroom, after: Classroom, floor: Rocking) -> Bool {
-  (every i in 0..7 {
-    follows_the_floor(before.children[i], after.children[i], floor)
-  }) and (every i in 0..4 { follows_the_floor(before.desks[i], after.desks[i], floor) })
+pub spec fn all_follow_the_floor(
+  before: Classroom,
+  after: Classroom,
+  floor: Rocking,
+  ms: Int,
+) -> Bool {
+  row_follows(before.children, after.children, floor, ms)
+    and row_follows(before.desks, after.desks, floor, ms)
+}
+
+spec fn row_follows(before: [Rider], after: [Rider], floor: Rocking, ms: Int) -> Bool {
+  after.size == before.size and every i, rider in before {
+    follows_the_floor(rider, after[i], floor) and moves_at_its_speed(rider, after[i], ms)
+  }
 }
 
 pub fn Classroom.advance(edit self, ms: StepMs, floor: Rocking) {
-  claim all_follow_the_floor(old self, self, floor)
+  claim all_follow_the_floor(old self, self, floor, ms)
 
   for edit child in @children { child.advance(ms, floor) }
   for edit desk in @desks { desk.advance(ms, floor) }

@@ -272,7 +272,7 @@ fn Scene.step(edit self, ms: StepMs) {
   }
 
   // The class slides by the tilt that's drawn, and not by the one that the school is swinging to.
-  claim all_follow_the_floor(old @classroom, @classroom, @rocking)
+  claim all_follow_the_floor(old @classroom, @classroom, @rocking, ms)
 
   // The school flies by the kites that it has now.
   claim follows_the_balance(old @flight, @flight, Balance.of(@fleet.tube, arms))
