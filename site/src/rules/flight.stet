@@ -35,17 +35,22 @@ table phase_for(is_loose: Bool, is_light: Bool, is_level: Bool, is_at_summit: Bo
 
 // In one step, the building strains and then climbs just when it's light and level, and loses
 // height just when it's too heavy.
-pub spec fn follows_the_balance(before: Flight, after: Flight, balance: Balance) -> Bool {
+pub spec fn follows_the_balance(before: Flight, after: Flight, balance: Balance, ms: Int) -> Bool {
   is_heavy = balance.lift < balance.weight
   can_fly = not is_heavy and -300 <= balance.tilt <= 300
   can_climb = can_fly and before.is_loose() and before.altitude < summit
+  is_held_down = before.altitude == 0 and (is_heavy or not can_fly and not before.is_loose())
   (after.strain_ms > before.strain_ms) == (can_fly and not before.is_loose())
     and (after.altitude > before.altitude) == can_climb
     and (after.altitude < before.altitude) == (is_heavy and before.altitude > 0)
+    // It never drops or leaps, which is to go faster than 64 meters a second.
+    and (after.altitude - before.altitude).abs() <= 640 * ms
+    // The street takes hold again just when it's there and too heavy, or crooked and not yet loose.
+    and (after.strain_ms < before.strain_ms) == (is_held_down and before.strain_ms > 0)
 }
 
 pub fn Flight.advance(edit self, ms: StepMs, balance: Balance) {
-  claim follows_the_balance(old self, self, balance)
+  claim follows_the_balance(old self, self, balance, ms)
 
   match @phase(balance) {
     :parked => @strain_ms = max(@strain_ms - 2 * ms, 0)

@@ -275,7 +275,7 @@ fn Scene.step(edit self, ms: StepMs) {
   claim all_follow_the_floor(old @classroom, @classroom, @rocking, ms)
 
   // The school flies by the kites that it has now.
-  claim follows_the_balance(old @flight, @flight, Balance.of(@fleet.tube, arms))
+  claim follows_the_balance(old @flight, @flight, Balance.of(@fleet.tube, arms), ms)
 
   kites_before = @fleet.kites.size
   @fleet.advance(ms)
