@@ -128,7 +128,7 @@ pub fn Scene.pinch_part(edit self, part: Part) -> Bool {
 }
 
 pub fn Scene.pull_to(edit self, hand: Point) {
-  claim @grip?.knot == (old @grip)?.knot
+  claim identical(@grip, (old @grip).map(held => Grip { ..held, hand }))
 
   if edit @grip is some(held) { held.hand = hand }
 }
@@ -148,6 +148,8 @@ pub fn Scene.forecast(self) -> Balance? {
 
 // Lets the tube spring back into place, with no kite.
 pub fn Scene.drop_grip(edit self) {
+  claim @grip is none
+
   held = @grip.take() else return
   pluck = Tug { ..held.tug(), by: point(3.0, 8.0) }
   @twangs.push(Twang { tug: if held.is_taut() { held.tug() } else { pluck } })
