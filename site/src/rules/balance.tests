@@ -32,3 +32,15 @@ test "the building never tips past 18 degrees" {
 
 expect Balance { lift: 999, weight: 1000, tilt: 0 }.lift_percent() == 99
 expect Balance { lift: 0, weight: 1, tilt: -301 }.tilt_degrees() == 4
+
+test "a whole schoolhouse of tube can be weighed at the longest arm, in kites of any size" {
+  (arm, links) = (each(-1000, 1000), each(2, 1774))
+  var tube = Tube(1774)
+  for from in 0..1774 by links {
+    expect tube.fling(Piece { from, knot: from, to: from + links })
+  }
+
+  arms: List<Arm> = List.filled(1774, arm)
+  expect Balance.of(tube, arms)
+    == Balance { lift: 3548, weight: 500, tilt: if arm < 0 { 1800 } else { -1800 } }
+}
