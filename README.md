@@ -13,34 +13,37 @@ It's written in Stet, whose pages are experimental. This one has only been tried
 - **Drag** any part of the tube, and **let go**. A longer stretch unravels more tube, and makes a larger kite. While you hold it, the gauges show what letting go would do.
 - **Click a kite** to reel it back in.
 - Reach **100% lift** with **no more than 3° of tilt**, and the school tears loose. In the air, a crooked school hangs where it is, and a heavy one floats back down.
-- On a keyboard, ← and → pinch a part, ↓ stretches it and ↑ flings it. `?` lists the other keys.
+- On a keyboard, ← and → pinch a part, ↓ stretches it and ↑ flings it. Shift with ← or → chooses a kite, and Backspace reels it in. `?` lists the other keys.
 
 ## The rules that it keeps
 
-The proofs are about whole numbers: links of tube, forces, angles, times and places on the floor. They cover the scene, whatever a handler asks of it. They stop where a pointer or a key becomes a link or a knot, and where those numbers become a picture. Both of those use floating point, and are only tested.
+The proofs are about whole numbers: links of tube, forces, angles, times and places on the floor. They cover the scene, whatever a handler asks of it. They stop where a pointer or a key becomes a link or a knot, and where those numbers become a picture. Both of those use floating point, and are only tested. Sliding and flying are proved of each step of up to 20 ms. What they come to over a whole frame is only tested.
 
 | Rule | Proved | Only tested |
 |-|-|-|
-| The amount of tube never changes. | Each link is in the building or in exactly one kite, and they always add up to the whole schoolhouse. | A folded kite's outline and tail are drawn as long as its piece. |
-| A kite is tethered where it was pinched. | Letting go of a taut grip always makes one kite, whose knot is the pinched link, and leaves the others alone. Nothing else makes one. The forecast is exactly the balance just after letting go. | Which link is under the pointer, when a grip is taut, how much tube a stretch asks for, and where the knot is drawn. |
-| Reeling in a kite restores exactly its piece. | Reeling a knot brings home that kite and no other, after 700 ms. That puts back its piece's links and changes no others. A fling and then a reel leave the tube as it was. | The kite that's clicked or tapped is the one that's reeled, and every joint is drawn back in its place. |
+| The amount of tube never changes. | Each link is in the building or in exactly one kite, and they always add up to the whole schoolhouse. | A folded kite's outline and tail are drawn as long as its piece. The street hides none of the tube that's pulled over it. |
+| A kite is tethered where it was pinched. | Letting go of a taut grip always makes one kite, whose knot is the pinched link, and leaves the others alone. Nothing else makes one. The forecast is exactly the balance just after letting go. A part can be pinched, as the keys do it, for as long as any of it is standing. | Which link is under the pointer, when a grip is taut, how much tube a stretch asks for, and where the knot is drawn. The keys' ring keeps to its link as the school moves. |
+| Reeling in a kite restores exactly its piece. | Reeling a knot brings home that kite and no other, after 700 ms. That puts back its piece's links and changes no others. A fling and then a reel leave the tube as it was. | The kite whose sail, edge or tail is pressed, or that the keys choose, is the one that's reeled. Every joint is drawn back in its place. |
 | Each kite pulls at its own knot. | The balance is always that of the kites that are out now. Its tilt is in proportion to the sum of each kite's size times its knot's distance from the middle, up to 18°. One more kite never lowers the side that it's tied to. The school rocks about that tilt, and never past 18°. | Each link's distance from the middle. The school is drawn at the rocking's angle, which never jumps. |
 | Even the wildest fling wobbles to rest. | A wobble weakens at every step. Left alone for three seconds, in frames of any length, every kite's wobble and every twang is over, and the school is at its balance's tilt. A kite on its way home may add 700 ms. | The page passes on each frame's time. After that, the walls are drawn straight, and a kite lies in the same place however hard it was thrown. It goes on bobbing in the wind. |
 | No child ever falls out. | There are always seven children and four desks, and each one's place is between the walls. Given the edges of a figure and of the bulging walls, it's pushed inside by the least that will do, if it fits at all. | Measuring those edges. Every figure is painted, and lies inside the drawn room as it leans and waves, while the walls bulge and twang. |
-| They slide downhill. | Until the rocking floor is within 3° for good, nobody who's still or going downhill moves uphill, and nobody gains speed uphill except by bouncing at the bottom. Past 3°, nobody stands still short of the bottom. | They pile up, and walk back to their seats on a level floor. |
-| It takes the right balance to fly. | The lift is two for each link that's flying, and the weight is the standing links plus 500 for the class. The school tears loose and climbs exactly when that balance is light and level, until it reaches the top. It loses height only when it's too heavy. | What the gauges and the advice show, and the height that's drawn. |
+| They slide downhill. | Until the rocking floor is within 3° for good, nobody who's still or going downhill moves uphill, and nobody gains speed uphill except by bouncing at the bottom. A bounce keeps at most a third of the speed. Past 3°, everybody gathers speed and moves by it, until they reach their place in the pile at the wall. On a level floor, each step takes them nearer to their seats. | They come to rest in the pile, or back at their seats, within six seconds. |
+| It takes the right balance to fly. | The lift is two for each link that's flying, and the weight is the standing links plus 500 for the class. The school tears loose and climbs exactly when that balance is light and level, until it reaches the top. It loses height just when it's too heavy, at no more than 64 m a second, and then the street takes hold of it again. | What the gauges and the advice show, and the height that's drawn. |
 | A kite at rest is in view. | The same push, given the edges of a kite and of the window. | Measuring those edges. Every shape is in view from tip to tail, in four windows, as the wind turns. A kite may leave the window while it's still wobbling. |
 
 The claims are about calls that return. So they assume that weighing the school and making the forecast don't panic, and indexes, overflow and each `require` are checked at run time wherever they aren't proved.
 
-Page tests drive the mouse, fingers and keys in Chromium, and read back the gauges and the canvas's pixels. They run the code for sound, but nobody has listened to it.
+Page tests drive the mouse, fingers and keys in Chromium, and read back the gauges and the canvas's pixels. They check that the dashboard fits thirty windows, from 320 by 320 up. They run the code for sound, but nobody has listened to it.
 
 ## Choices that the brief left open
 
 - As in a real sign, the tube is blacked out where it crosses from one part to the next. Those stretches count, and light up in a kite.
 - Only the kites' pull tips the school. The weight that a piece takes away doesn't, so the knots alone explain the tilt.
-- The gauges and the flight go by the tilt that the school will rest at. The children go by the tilt that's drawn, as it rocks. At 18° it bounces back.
+- The gauges and the flight go by the tilt that the school will rest at. The children go by the tilt that's drawn, as it rocks. At 18° it bounces back. A child who has bounced, or was already sliding, may coast a little way uphill, and children can pass in front of each other.
 - The tube is mounted on dark glass, which holds the children in even when a wall has been flung or is being pulled across them. However many twangs there are at once, it bulges no more than it would for two.
+- Where kites overlap, a press gets the one whose middle is nearest. Where a kite covers the building, a direct hit gets the tube.
+- The keys pinch a part near its middle, and stretch it by 4.4 m at a time. A pointer can choose any link and any size.
+- Nothing is saved, so a reload brings back the whole schoolhouse.
 - The wind moves the kites and the rain, and never the balance. If the device asks for less motion, the wind, the rain and the signs hold still.
 
 ## The code
