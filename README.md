@@ -15,6 +15,22 @@ It's written in Stet, whose pages are experimental. This one has only been tried
 - Reach **100% lift** with **no more than 3° of tilt**, and the school tears loose. In the air, a crooked school hangs where it is, and a heavy one floats back down.
 - On a keyboard, ← and → pinch a part, ↓ stretches it and ↑ flings it. Shift with ← or → chooses a kite, and Backspace reels it in. `?` lists the other keys.
 
+## The weather
+
+There are three layers on the way up. Each includes its lower edge and not its upper, and everywhere else is calm.
+
+| Morning | 80 to 160 m | 160 to 240 m | 240 to 320 m |
+|-|-|-|-|
+| 1 | left breeze | downpour | right breeze |
+| 2 | right gale | downpour with left breeze | left gale |
+| 3 | downpour with right breeze | left gale | downpour with right gale |
+
+- The school's height decides the weather for all its kites. The gauges and their forecast count the weather that it's in now.
+- A **breeze** makes each kite that's knotted on its side pull half as hard again, and a **gale** twice as hard, for both lift and tilt. A knot exactly in the middle is on neither side.
+- A **downpour** adds the weight of 120 m of tube, and tips nothing.
+- The school never climbs into air where it would be too heavy. It waits in the last meter below, shows the lift that it would have above, and goes on by itself once it can.
+- When a school that has reached the top is back on the street, the next morning begins. Morning 4 has the weather of morning 1, and so on.
+
 ## The rules that it keeps
 
 The proofs are about whole numbers: links of tube, forces, angles, times and places on the floor. They cover the scene, whatever a handler asks of it. They stop where a pointer or a key becomes a link or a knot, and where those numbers become a picture. Both of those use floating point, and are only tested. Sliding and flying are proved of each step of up to 20 ms. What they come to over a whole frame is only tested.
@@ -43,8 +59,8 @@ Page tests drive the mouse, fingers and keys in Chromium, and read back the gaug
 - The tube is mounted on dark glass, which holds the children in even when a wall has been flung or is being pulled across them. However many twangs there are at once, it bulges no more than it would for two.
 - Where kites overlap, a press gets the one whose middle is nearest. Where a kite covers the building, a direct hit gets the tube.
 - The keys pinch a part near its middle, and stretch it by 4.4 m at a time. A pointer can choose any link and any size.
-- Nothing is saved, so a reload brings back the whole schoolhouse.
-- The wind moves the kites and the rain, and never the balance. If the device asks for less motion, the wind, the rain and the signs hold still.
+- Nothing is saved, so a reload brings back the whole schoolhouse, on morning 1.
+- The light wind that blows at every height moves the kites and the drizzle, and never the balance. If the device asks for less motion, the weather and the signs hold still.
 
 ## The code
 
