@@ -1,9 +1,10 @@
 // How hard the kites pull, and how far that tips the schoolhouse. Forces are counted in the weight
 // of one link, and angles in hundredths of a degree.
 import ./tube { Piece, Tube }
+import ./weather as weathers { Weather, Wind }
 
-const pull_per_link = 2
 const weight_of_class = 500
+const weight_of_downpour = 1200
 const torque_per_tilt = 60
 pub const max_tilt = 1800
 pub const max_level_tilt = 300
@@ -17,13 +18,16 @@ pub type Tilt = Int where -max_tilt <= it <= max_tilt
 pub data Balance { lift: Int, weight: Int, tilt: Tilt }
 
 // `arms` has the arm of each link in the tube.
-pub fn Balance.of(tube: Tube, arms: [Arm]) -> Balance {
+pub fn Balance.of(tube: Tube, arms: [Arm], weather: Weather) -> Balance {
   require arms.size == tube.standing.size
-  claim result.tilt == tilt_from(tube.flown.sum(piece => torque_of(piece, arms)))
+  claim result.tilt == tilt_from(tube.flown.sum(piece => torque_of(piece, arms, weather)))
+  claim result.lift == tube.flown.sum(piece => pull_of(piece, arms, weather))
 
-  // Each link that's out of the building lifts two, and the class weighs as much as 500.
+  // In still air, each link that's out of the building lifts two. The class weighs as much as 500,
+  // and a downpour as much as 1,200.
   spec standing = tube.standing.count(stands => stands)
-  claim result.lift == 2 * (tube.standing.size - standing) and result.weight == standing + 500
+  claim if weather.wind == :still { result.lift == 2 * (tube.standing.size - standing) }
+  claim result.weight == standing + 500 + (if weather.is_downpour { 1200 } else { 0 })
 
   // With no kites, the building neither tips nor flies.
   claim if tube.flown.is_empty() { result.tilt == 0 and result.lift < result.weight }
@@ -32,22 +36,45 @@ pub fn Balance.of(tube: Tube, arms: [Arm]) -> Balance {
   claim if tube.flown.all(piece => arms[piece.knot] <= 0) { result.tilt >= 0 }
   claim if tube.flown.all(piece => arms[piece.knot] >= 0) { result.tilt <= 0 }
 
+  rain = if weather.is_downpour { weight_of_downpour } else { 0 }
   Balance {
-    lift: tube.flown.sum(pull_of),
-    weight: tube.links_standing() + weight_of_class,
-    tilt: tilt_from(tube.flown.sum(piece => torque_of(piece, arms))),
+    lift: tube.flown.sum(piece => pull_of(piece, arms, weather)),
+    weight: tube.links_standing() + weight_of_class + rain,
+    tilt: tilt_from(tube.flown.sum(piece => torque_of(piece, arms, weather))),
   }
 }
 
-fn pull_of(piece: Piece) -> Int { piece.size() * pull_per_link }
+fn pull_of(piece: Piece, arms: [Arm], weather: Weather) -> Int {
+  require piece.knot < arms.size
+
+  // A breeze on the knot's side adds half as much again, and a gale doubles it. The middle is on
+  // neither side.
+  spec arm = arms[piece.knot]
+  spec usual = 2 * (piece.to - piece.from)
+  claim result == match weather.wind {
+    :breeze(:left) if arm < 0 => usual + usual / 2
+    :breeze(:right) if arm > 0 => usual + usual / 2
+    :gale(:left) if arm < 0 => 2 * usual
+    :gale(:right) if arm > 0 => 2 * usual
+    else => usual
+  }
+
+  piece.size() * pull_per_link(weather.wind_at(arms[piece.knot]))
+}
+
+table pull_per_link(wind: Wind) -> Int {
+  :still     => 2
+  :breeze(_) => 3
+  :gale(_)   => 4
+}
 
 // A kite pulls straight up at its knot, wherever the rest of its piece came from.
-fn torque_of(piece: Piece, arms: [Arm]) -> Int {
+fn torque_of(piece: Piece, arms: [Arm], weather: Weather) -> Int {
   require piece.knot < arms.size
-  claim result == -2 * (piece.to - piece.from) * arms[piece.knot]
+  claim result == -pull_of(piece, arms, weather) * arms[piece.knot]
   claim (result > 0) == (arms[piece.knot] < 0) and (result < 0) == (arms[piece.knot] > 0)
 
-  pull_of(piece) * -arms[piece.knot]
+  pull_of(piece, arms, weather) * -arms[piece.knot]
 }
 
 fn tilt_from(torque: Int) -> Tilt {
@@ -65,22 +92,36 @@ pub proof fn tilt_follows_torque(less: Int, more: Int) {
 }
 
 // Whatever else is flying, one more kite never lowers the side that it's tied to.
-pub proof fn a_kite_lifts_its_own_side(before: Tube, after: Tube, piece: Piece, arms: [Arm]) {
+pub proof fn a_kite_lifts_its_own_side(
+  before: Tube,
+  after: Tube,
+  piece: Piece,
+  arms: [Arm],
+  weather: Weather,
+) {
   require before.standing.size == arms.size and after.standing.size == arms.size
   require piece.to <= arms.size and after.flown == before.flown + [piece]
 
-  spec change = Balance.of(after, arms).tilt - Balance.of(before, arms).tilt
+  spec change = Balance.of(after, arms, weather).tilt - Balance.of(before, arms, weather).tilt
   claim if arms[piece.knot] <= 0 { change >= 0 }
   claim if arms[piece.knot] >= 0 { change <= 0 }
 }
 
 // Whatever else is flying, one more kite always brings the building nearer to being light enough.
-pub proof fn a_kite_lightens_the_building(before: Tube, after: Tube, piece: Piece, arms: [Arm]) {
+pub proof fn a_kite_lightens_the_building(
+  before: Tube,
+  after: Tube,
+  piece: Piece,
+  arms: [Arm],
+  weather: Weather,
+) {
   require before.standing.size == arms.size and after.standing.size == arms.size
   require after.flown == before.flown + [piece]
 
-  claim Balance.of(after, arms).lift == Balance.of(before, arms).lift + 2 * piece.size()
-  claim Balance.of(after, arms).weight == Balance.of(before, arms).weight - piece.size()
+  claim Balance.of(after, arms, weather).lift
+    == Balance.of(before, arms, weather).lift + pull_of(piece, arms, weather)
+  claim Balance.of(after, arms, weather).weight
+    == Balance.of(before, arms, weather).weight - piece.size()
 }
 
 pub fn Balance.is_light(self) -> Bool { @lift >= @weight }

@@ -4,6 +4,7 @@ import ../rules/classroom { Classroom, all_follow_the_floor }
 import ../rules/flight { Flight, Phase, follows_the_balance }
 import ../rules/rocking { Rocking }
 import ../rules/tube { Piece, Tube }
+import ../rules/weather { calm }
 import ../rules/wobble { StepMs, Wobble, max_step_ms }
 import ./blueprint { Part, arms, schoolhouse }
 import ./fleet { Fleet, has_moved_on, is_reeled_at, time_adds_up }
@@ -40,7 +41,7 @@ pub type Scene {
 }
   // The tube is always the whole of the blueprint's, and the balance is always that of the tube.
   claim @fleet.tube.standing.size == arms.size
-  claim @balance == Balance.of(@fleet.tube, arms)
+  claim @balance == Balance.of(@fleet.tube, arms, calm)
   // The school comes to rest at the tilt that its kites give it.
   claim @rocking.to == @balance.tilt
   // A twang that has died away is forgotten.
@@ -62,7 +63,7 @@ pub type Scene {
 
 pub fn Scene.new() -> Scene {
   fleet = Fleet(schoolhouse.links.size)
-  Scene { balance: Balance.of(fleet.tube, arms), fleet }
+  Scene { balance: Balance.of(fleet.tube, arms, calm), fleet }
 }
 
 pub fn Scene.phase(self) -> Phase { @flight.phase(@balance) }
@@ -143,7 +144,7 @@ pub fn Scene.held_piece(self) -> Piece? {
 pub fn Scene.forecast(self) -> Balance? {
   piece = try @held_piece()
   var tube = copy @fleet.tube
-  if tube.fling(piece) { Balance.of(tube, arms) } else { none }
+  if tube.fling(piece) { Balance.of(tube, arms, calm) } else { none }
 }
 
 // Lets the tube spring back into place, with no kite.
@@ -210,7 +211,7 @@ pub fn Scene.reel_all(edit self) {
 }
 
 fn reweigh(tube: Tube, edit balance: Balance, edit rocking: Rocking) {
-  balance = Balance.of(tube, arms)
+  balance = Balance.of(tube, arms, calm)
   rocking.tip_to(balance.tilt)
 }
 
@@ -277,7 +278,7 @@ fn Scene.step(edit self, ms: StepMs) {
   claim all_follow_the_floor(old @classroom, @classroom, @rocking, ms)
 
   // The school flies by the kites that it has now.
-  claim follows_the_balance(old @flight, @flight, Balance.of(@fleet.tube, arms), ms)
+  claim follows_the_balance(old @flight, @flight, Balance.of(@fleet.tube, arms, calm), ms)
 
   kites_before = @fleet.kites.size
   @fleet.advance(ms)

@@ -114,7 +114,7 @@ test "after any play, reeling everything in puts every joint back" (moves: List<
   var scene = Scene()
   for move in moves {
     play(edit scene, move)
-    expect scene.balance == Balance.of(scene.fleet.tube, arms)
+    expect scene.balance == Balance.of(scene.fleet.tube, arms, calm)
     expect scene.angle().to_degrees().abs() < 18.001
   }
 
