@@ -1,10 +1,12 @@
 import test_tabs { BrowserTab, TestColor, css, wait }
 import ./helpers {
-  color_at, fling, has_kites, is_lit, open_school, point_at, screen_x, screen_y, stage, stretch,
+  color_at, fling, fly, has_kites, is_lit, open_school, point_at, screen_x, screen_y, stage,
+  stretch, take_turn,
 }
 import ./world/blueprint { schoolhouse }
 import ./world/camera { Camera }
 import ./world/geometry { Point, point }
+import ./world/helpers as world_helpers { takeoff, ways_up }
 import ./world/scene as scenes { Scene }
 import ./world/sky { Sky }
 
@@ -175,15 +177,16 @@ test "whichever way it's pulled, the tube is painted wherever the scene has it" 
 test "a balanced fleet flies the school to the sunrise, and reeling it in lands it whole" {
   set_time_limit(120s)
   tab = open_school()
-  for (x, y) in [(-278, -56), (278, -56), (0, -282), (0, -110)] { fling(tab, x, y, 300) }
+  for turn in takeoff { take_turn(tab, turn) }
   expect tab.is_visible("Light and level. It's tearing loose!")
   expect tab.texts(css(".ready dt")) == ["Lift", "Tilt"]
 
   // With 126% of the lift that it needs, it climbs at 18.6 meters a second once it's loose.
-  wait(12s)
-  expect tab.texts(css(".altitude")) == ["189 m"] and not tab.is_visible("School's out!")
+  wait(5s)
+  expect tab.texts(css(".altitude")) == ["59 m"] and not tab.is_visible("School's out!")
   expect not is_lit(tab, -250, -330)
-  wait(15s)
+  wait(2s)
+  fly(tab, ways_up[0])
   expect tab.texts(css(".altitude")) == ["400 m"] and tab.is_visible("School's out!")
   expect is_lit(tab, -250, -330)
   expect tab.attribute(css(".height .filled"), "style") == "width: 100%;"

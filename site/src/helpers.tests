@@ -1,5 +1,7 @@
 // The page tests use a window in which a drawing unit is half a pixel, and give places in units.
 import test_tabs { BrowserTab, TestColor, css, open_blank_tab, wait }
+import ./world/blueprint { Part }
+import ./world/helpers { Turn }
 
 pub fn stage() -> Text { css("canvas") }
 
@@ -40,4 +42,50 @@ pub fn fling(tab: BrowserTab, x: Int, y: Int, distance: Int) {
 
 pub fn has_kites(tab: BrowserTab, kites: Str) -> Bool {
   tab.attribute(stage(), "aria-label") == "A neon schoolhouse with {kites}"
+}
+
+// Presses a key until the advice says this.
+fn press_until(tab: BrowserTab, key: Str, advice: Str) {
+  for _ in Part.all {
+    tab.press(key)
+    if tab.is_visible(advice) { return }
+  }
+
+  panic("the advice never said it")
+}
+
+pub fn stretch_by_keys(tab: BrowserTab, part: Part, presses: Int) {
+  press_until(tab, "right", "Now stretch {part.label}…")
+  for _ in 0..presses { tab.press("down") }
+}
+
+pub fn take_turn(tab: BrowserTab, turn: Turn) {
+  match turn {
+    :fling(part, presses) => {
+      stretch_by_keys(tab, part, presses)
+      tab.press("up")
+    }
+    :reel(part) => {
+      press_until(tab, "shift+right", "Press Backspace to reel this kite back into {part.label}.")
+      tab.press("backspace")
+    }
+    :reel_all => tab.press("r")
+  }
+}
+
+// Waits for as long as it takes to tear loose, and then until the height holds for a second.
+pub fn wait_for_stop(tab: BrowserTab) {
+  wait(1s)
+  loop {
+    before = tab.texts(css(".altitude"))
+    wait(1s)
+    if tab.texts(css(".altitude")) == before { return }
+  }
+}
+
+pub fn fly(tab: BrowserTab, turns: [Turn]) {
+  for turn in turns {
+    take_turn(tab, turn)
+    wait_for_stop(tab)
+  }
 }

@@ -29,6 +29,7 @@ fn flight_advice(phase: Phase, balance: Balance) -> Text {
     :tearing => "Light and level. It's tearing loose!"
     :climbing => "Up we go! Keep it level."
     :stalled => "Too crooked to climb. {remedy(balance)}"
+    :waiting => "Too heavy for the air above. Fling more kites!"
     :sinking => "Too heavy to stay up. Down we float…"
     :arrived => "Good morning, summer. Reel the kites in to float home."
   }

@@ -1,3 +1,4 @@
+import ./blueprint { Part }
 import ./geometry { Point }
 
 // A ray from a point crosses an outline an odd number of times just if the point is inside it.
@@ -12,3 +13,23 @@ pub fn is_inside(at: Point, outline: [Point]) -> Bool {
 
   crossings % 2 == 1
 }
+
+// What a player does by the keys. A fling has so many presses of the down arrow.
+pub type Turn = fling(Part, presses: Int) | reel(Part) | reel_all
+
+pub const takeoff: List<Turn> = [
+  :fling(:left_fence, 5), :fling(:right_fence, 5), :fling(:clock, 5), :fling(:door, 5),
+]
+
+// For each morning, a way from the takeoff to the top. The school has stopped before each turn.
+pub const ways_up: List<List<Turn>> = [
+  [:fling(:tree, 2), :fling(:word, 5), :fling(:left_window, 5), :reel(:tree), :reel(:left_window)],
+  [
+    :reel(:right_fence), :fling(:right_window, 4), :fling(:word, 5), :fling(:right_fence, 5),
+    :reel(:left_fence), :fling(:flag, 3), :fling(:left_fence, 3),
+  ],
+  [
+    :fling(:bell, 3), :fling(:left_wall, 3), :reel(:left_fence), :reel(:door),
+    :fling(:left_window, 1), :fling(:word, 5), :fling(:flag, 5), :fling(:right_wall, 5),
+  ],
+]

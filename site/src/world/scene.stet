@@ -1,10 +1,10 @@
 // The whole toy as one value. It joins the rules to the shapes, and knows nothing of the browser.
 import ../rules/balance { Balance }
 import ../rules/classroom { Classroom, all_follow_the_floor }
-import ../rules/flight { Flight, Phase, follows_the_balance }
+import ../rules/flight { Flight, Phase, counts_the_mornings, follows_the_balance }
 import ../rules/rocking { Rocking }
 import ../rules/tube { Piece, Tube }
-import ../rules/weather { calm }
+import ../rules/weather as weathers { Weather }
 import ../rules/wobble { StepMs, Wobble, max_step_ms }
 import ./blueprint { Part, arms, schoolhouse }
 import ./fleet { Fleet, has_moved_on, is_reeled_at, time_adds_up }
@@ -26,7 +26,11 @@ pub type Target = link(Int) | kite(knot: Int)
 pub type Scene {
   pub sky: Sky = Sky {},
   pub readonly fleet: Fleet,
+
+  // How the kites balance the school in the weather that it's in, and in that of the next layer up.
   pub readonly balance: Balance,
+  balance_above: Balance,
+
   pub readonly flight: Flight = Flight(),
   pub readonly classroom: Classroom = Classroom(),
   pub readonly grip: Grip? = none,
@@ -41,7 +45,8 @@ pub type Scene {
 }
   // The tube is always the whole of the blueprint's, and the balance is always that of the tube.
   claim @fleet.tube.standing.size == arms.size
-  claim @balance == Balance.of(@fleet.tube, arms, calm)
+  claim @balance == Balance.of(@fleet.tube, arms, @flight.weather())
+  claim @balance_above == Balance.of(@fleet.tube, arms, @flight.weather_above())
   // The school comes to rest at the tilt that its kites give it.
   claim @rocking.to == @balance.tilt
   // A twang that has died away is forgotten.
@@ -63,10 +68,14 @@ pub type Scene {
 
 pub fn Scene.new() -> Scene {
   fleet = Fleet(schoolhouse.links.size)
-  Scene { balance: Balance.of(fleet.tube, arms, calm), fleet }
+  Scene {
+    balance: Balance.of(fleet.tube, arms, Flight().weather()),
+    balance_above: Balance.of(fleet.tube, arms, Flight().weather_above()),
+    fleet,
+  }
 }
 
-pub fn Scene.phase(self) -> Phase { @flight.phase(@balance) }
+pub fn Scene.phase(self) -> Phase { @flight.phase(@balance, @balance_above) }
 
 pub fn Scene.angle(self) -> F64 { (F64(@rocking.tilt()) / 100.0).to_radians() }
 
@@ -141,10 +150,18 @@ pub fn Scene.held_piece(self) -> Piece? {
 }
 
 // The balance that there would be if the hand let go now.
-pub fn Scene.forecast(self) -> Balance? {
+pub fn Scene.forecast(self) -> Balance? { @forecast_in(@flight.weather()) }
+
+// While the school waits below an edge, the balance that it would have above if the hand let go.
+pub fn Scene.forecast_above(self) -> Balance? {
+  if not (@balance.is_light() and @flight.is_barred(@balance_above)) { return none }
+  @forecast_in(@flight.weather_above()) else @balance_above
+}
+
+fn Scene.forecast_in(self, weather: Weather) -> Balance? {
   piece = try @held_piece()
   var tube = copy @fleet.tube
-  if tube.fling(piece) { Balance.of(tube, arms, calm) } else { none }
+  if tube.fling(piece) { Balance.of(tube, arms, weather) } else { none }
 }
 
 // Lets the tube spring back into place, with no kite.
@@ -194,7 +211,7 @@ fn Scene.launch(edit self, held: Grip, piece: Piece, posture: Posture) {
   aim = point(1.5 * held.start.x + 0.8 * recoil.x, -600.0 + recoil.y)
   perch = @sky.find_perch(aim, @fleet.kites.map(kite => kite.perch))
   if @fleet.launch(piece, Throw { hand: held.hand, recoil, joints }, perch) {
-    reweigh(@fleet.tube, edit @balance, edit @rocking)
+    reweigh(@fleet.tube, @flight, edit @balance, edit @balance_above, edit @rocking)
   }
 }
 
@@ -210,8 +227,15 @@ pub fn Scene.reel_all(edit self) {
   for piece in copy @fleet.tube.flown { @reel(piece.knot) }
 }
 
-fn reweigh(tube: Tube, edit balance: Balance, edit rocking: Rocking) {
-  balance = Balance.of(tube, arms, calm)
+fn reweigh(
+  tube: Tube,
+  at: Flight,
+  edit balance: Balance,
+  edit above: Balance,
+  edit rocking: Rocking,
+) {
+  balance = Balance.of(tube, arms, at.weather())
+  above = Balance.of(tube, arms, at.weather_above())
   rocking.tip_to(balance.tilt)
 }
 
@@ -277,14 +301,28 @@ fn Scene.step(edit self, ms: StepMs) {
   // The class slides by the tilt that's drawn, and not by the one that the school is swinging to.
   claim all_follow_the_floor(old @classroom, @classroom, @rocking, ms)
 
-  // The school flies by the kites that it has now.
-  claim follows_the_balance(old @flight, @flight, Balance.of(@fleet.tube, arms, calm), ms)
+  // The school flies by the kites that it has now, in the weather that it was in.
+  claim follows_the_balance(
+    old @flight,
+    @flight,
+    Balance.of(@fleet.tube, arms, old @flight.weather()),
+    Balance.of(@fleet.tube, arms, old @flight.weather_above()),
+    ms,
+  )
+  claim counts_the_mornings(old @flight, @flight)
 
   kites_before = @fleet.kites.size
   @fleet.advance(ms)
-  if @fleet.kites.size != kites_before { reweigh(@fleet.tube, edit @balance, edit @rocking) }
+  if @fleet.kites.size != kites_before {
+    reweigh(@fleet.tube, @flight, edit @balance, edit @balance_above, edit @rocking)
+  }
 
-  @flight.advance(ms, @balance)
+  air_before = (@flight.morning, @flight.layer())
+  @flight.advance(ms, @balance, @balance_above)
+  if (@flight.morning, @flight.layer()) != air_before {
+    reweigh(@fleet.tube, @flight, edit @balance, edit @balance_above, edit @rocking)
+  }
+
   @rocking.advance(ms)
   @classroom.advance(ms, @rocking)
   for edit twang in @twangs { twang.wobble.advance(ms) }

@@ -114,7 +114,7 @@ test "after any play, reeling everything in puts every joint back" (moves: List<
   var scene = Scene()
   for move in moves {
     play(edit scene, move)
-    expect scene.balance == Balance.of(scene.fleet.tube, arms, calm)
+    expect scene.balance == Balance.of(scene.fleet.tube, arms, scene.flight.weather())
     expect scene.angle().to_degrees().abs() < 18.001
   }
 
@@ -240,17 +240,6 @@ test "a kite starts as the piece in the hand, and ends joint for joint in its ow
   for i, joint in scene.fleet.kites[0].joints(scene.sky, home) {
     expect joint.distance_to(home[i]) < 0.01
   }
-}
-
-test "a school that has torn loose is drawn off the street, at its flight's height" {
-  var scene = Scene()
-  for at in geometry.line([(-278, -56), (278, -56), (0, -282), (0, -110)]) {
-    expect fling(edit scene, at, 300.0) == 220
-  }
-
-  scene.advance(30_000)
-  expect scene.phase() == :arrived and scene.height.is_near(4000.0, 0.1)
-  expect scene.posture().place(Point {}).y < -59.9
 }
 
 type Flings = List<(u16, u8)> where it.size <= 8
