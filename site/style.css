@@ -53,8 +53,10 @@ dialog.help p { color: #e6dcff; }
   gap: 0.5rem;
   pointer-events: none;
 }
-.advice, .panel { background: rgb(16 9 38 / 0.82); border-radius: 1.1rem; }
-.advice { margin: 0; padding: 0.35rem 1.1rem; font-size: 1.1rem; text-align: center; text-wrap: balance; color: #fff3d1; }
+.above, .advice, .panel { background: rgb(16 9 38 / 0.82); border-radius: 1.1rem; }
+.above, .advice { margin: 0; padding: 0.35rem 1.1rem; font-size: 1.1rem; text-align: center; text-wrap: balance; color: #fff3d1; }
+.above strong { color: var(--pink); font-variant-numeric: tabular-nums; }
+.above.ready strong { color: var(--green); }
 .panel {
   display: flex;
   align-items: center;
@@ -85,7 +87,7 @@ dialog.help p { color: #e6dcff; }
 .marble { width: 0.5rem; translate: -50%; scale: 1.3; }
 
 @media (max-width: 900px) {
-  .advice { font-size: 1rem; }
+  .above, .advice { font-size: 1rem; }
   .panel { flex-wrap: wrap; justify-content: space-between; column-gap: 0; width: min(100%, 26rem); padding-inline: 1rem; }
   .gauges, .gauge { width: 100%; }
   .gauges { gap: 0.8rem; }
@@ -99,7 +101,7 @@ dialog.help p { color: #e6dcff; }
 
 @media (max-height: 520px) {
   .dashboard { bottom: 0.25rem; gap: 0.2rem; }
-  .advice { padding-block: 0.1rem; font-size: 0.85rem; }
+  .above, .advice { padding-block: 0.1rem; font-size: 0.85rem; }
   .panel { flex-wrap: wrap; gap: 0.2rem 1rem; width: auto; padding-block: 0.2rem; font-size: 0.75rem; }
   .gauges { flex-grow: 1; width: auto; min-width: 0; }
   .gauge { flex-grow: 1; width: 6rem; }

@@ -16,6 +16,12 @@ pub view Dashboard() {
 
   <div class="dashboard">
     if play.scene.phase() == :arrived { <h2 class="finale">"School's out!"</h2> }
+    if play.scene.forecast_above() is some(above) {
+      <p class="above" class.ready={above.is_light()}>
+        "Lift in the {words.weather(play.scene.flight.weather_above())} above: "
+        <strong>"{above.lift_percent()}%"</strong>
+      </p>
+    }
     <p role="status" class="advice">
       {words.advice(play.scene, play.target, play.is_aimed_by_keys)}
     </p>

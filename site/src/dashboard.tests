@@ -1,6 +1,7 @@
 import test_tabs { BrowserTab, css, wait }
-import ./helpers { fling, open_school, point_at, stretch }
+import ./helpers { fling, fly, open_school, point_at, stretch, stretch_by_keys, take_turn }
 import ./world/camera { Camera }
+import ./world/helpers as world_helpers { takeoff }
 
 with test_tabs
 
@@ -24,6 +25,31 @@ test "the gauges forecast a fling, and the tube adds up before and after it" {
   tab.click("Reel all in")
   wait(1s)
   expect gauges(tab) == ["0%", "0°"] and ledger(tab) == ["177.4 m", "0.0 m"]
+}
+
+test "the gauges count the weather, and the lift above shows for as long as the school waits" {
+  set_time_limit(240s)
+  tab = open_school()
+  for turn in takeoff { take_turn(tab, turn) }
+  wait(3s)
+  expect gauges(tab) == ["126%", "1° left"]
+  stretch_by_keys(tab, :tree, 2)
+  expect gauges(tab) == ["148%", "11° left"]
+  wait(4s)
+  expect gauges(tab) == ["165%", "1° right"] and tab.texts(css(".altitude")) == ["80 m"]
+  tab.press("escape")
+  expect gauges(tab) == ["142%", "11° right"] and tab.has_text(css(".advice"), "left breeze")
+  expect tab.count(css(".above")) == 0
+
+  fly(tab, [:fling(:tree, 2)])
+  expect gauges(tab) == ["165%", "1° right"] and tab.texts(css(".altitude")) == ["159 m"]
+  expect tab.texts(css(".above")) == ["Lift in the downpour above: 77%"]
+  stretch_by_keys(tab, :word, 5)
+  expect tab.texts(css(".above.ready")) == ["Lift in the downpour above: 103%"]
+  tab.press("up")
+  wait(1s)
+  expect gauges(tab) == ["103%", "10° left"] and tab.texts(css(".altitude")) == ["160 m"]
+  expect tab.count(css(".above")) == 0
 }
 
 test "doing as the advice says levels the school" {

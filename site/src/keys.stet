@@ -65,6 +65,15 @@ pub view Help() {
         "Each kite lifts at its knot, so one that's tied far out tips the school most. "
         "To fly, reach 100% lift with no more than 3° of tilt."
       </p>
+      <p>
+        "There are three layers of weather on the way up. A breeze makes the kites that are tied "
+        "on its side pull half as hard again, and a gale twice as hard, so level the school anew "
+        "in each layer. A downpour weighs as much as 120 m of tube."
+      </p>
+      <p>
+        "The school waits below any air that it's too heavy for, until you fling more. "
+        "Reach the top and float home, and the next morning brings new weather."
+      </p>
       <shortcuts.Sheet commands={commands}/>
       <footer><button class="primary" on.click={@is_help_open = false}>"Got it"</button></footer>
     </dialog.Dialog>

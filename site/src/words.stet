@@ -1,6 +1,7 @@
 // What the page says about the scene.
 import ./rules/balance { Balance }
-import ./rules/flight { Phase }
+import ./rules/flight as flights { Flight, Phase }
+import ./rules/weather as weathers { Weather, Wind }
 import ./world/blueprint { schoolhouse }
 import ./world/scene { Scene, Target }
 
@@ -19,19 +20,49 @@ pub fn advice(scene: Scene, target: Target?, is_aimed_by_keys: Bool) -> Text {
     return "Grab any part of the school, stretch it, and let go."
   }
 
-  flight_advice(scene.phase(), scene.balance)
+  flight_advice(scene.phase(), scene.balance, scene.flight)
 }
 
-fn flight_advice(phase: Phase, balance: Balance) -> Text {
+fn flight_advice(phase: Phase, balance: Balance, flight: Flight) -> Text {
   match phase {
     :parked if balance.is_level() => "Level, but still too heavy. Fling more kites!"
     :parked => "Whee, it's crooked! {remedy(balance)}"
     :tearing => "Light and level. It's tearing loose!"
     :climbing => "Up we go! Keep it level."
-    :stalled => "Too crooked to climb. {remedy(balance)}"
-    :waiting => "Too heavy for the air above. Fling more kites!"
+    :stalled => "Too crooked to climb{wind_to_blame(flight)}. {remedy(balance)}"
+    :waiting => "Too heavy {weight_to_blame(flight)}. Fling more kites!"
     :sinking => "Too heavy to stay up. Down we float…"
     :arrived => "Good morning, summer. Reel the kites in to float home."
+  }
+}
+
+// Rain tips nothing, but leaving a wind can tip the school as surely as meeting one.
+fn wind_to_blame(flight: Flight) -> Text {
+  (here, below) = (flight.weather(), flight.weather_below())
+  if here.wind != :still { return " in the {wind(here.wind)}" }
+  if below.wind == :still { "" } else { " in the {weather(here)}, without the {wind(below.wind)}" }
+}
+
+// Air is too heavy for its rain, or else for want of the wind that's holding the school up.
+fn weight_to_blame(flight: Flight) -> Text {
+  above = flight.weather_above()
+  if above.is_downpour { return "for the downpour above" }
+  "for the {weather(above)} above, without the {wind(flight.weather().wind)}"
+}
+
+pub fn weather(air: Weather) -> Text {
+  match (air.is_downpour, air.wind) {
+    (false, _) => wind(air.wind)
+    (true, :still) => "downpour"
+    (true, _) => "downpour with {wind(air.wind)}"
+  }
+}
+
+fn wind(blowing: Wind) -> Text {
+  match blowing {
+    :still => "calm"
+    :breeze(side) => "{side.name} breeze"
+    :gale(side) => "{side.name} gale"
   }
 }
 

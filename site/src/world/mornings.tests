@@ -70,6 +70,37 @@ test "the first morning stops the school at every edge" {
     == [none, some(77), none, none, none, none]
 }
 
+fn advice(scene: Scene) -> Text { words.advice(scene, none, false) }
+
+test "the advice names the weather at each stop, and what to do" {
+  (left, right) = (
+    "Fling from the left, or reel in a kite tied on the right.",
+    "Fling from the right, or reel in a kite tied on the left.",
+  )
+  expect List.filled_by(5, turns => advice(first_morning(turns))) == [
+    "Too crooked to climb in the left breeze. {right}",
+    "Too heavy for the downpour above. Fling more kites!",
+    "Too crooked to climb in the downpour, without the left breeze. {left}",
+    "Too crooked to climb in the right breeze. {left}",
+    "Too crooked to climb in the calm, without the right breeze. {right}",
+  ]
+}
+
+test "a school that only a wind holds up waits under the calm" {
+  var scene = first_morning(4)
+  for piece in copy scene.fleet.tube.flown {
+    if schoolhouse.links[piece.knot].part != :door { scene.reel(piece.knot) }
+  }
+
+  // In the calm, these and the door make 660 links that pull with 1,320, against 1,614.
+  scene.advance(700)
+  play(edit scene, [:fling(:tower, 5), :fling(:left_wall, 1), :fling(:bell, 4)])
+  expect scene.flight.meters() == 319 and scene.phase() == :waiting
+  expect advice(scene)
+    == "Too heavy for the calm above, without the right breeze. Fling more kites!"
+  expect scene.forecast_above()?.lift_percent() == 81
+}
+
 test "a breeze tips the school that's drawn, and the children slide" {
   scene = first_morning(0)
   expect 10.0 < scene.angle().to_degrees() <= 11.0
