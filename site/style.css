@@ -5,6 +5,7 @@
 :root {
   --pink: #ff66b5;
   --green: #5dffb0;
+  --gold: #ffd36b;
 }
 
 html, body { height: 100%; margin: 0; overflow: hidden; background: #0a0820; }
@@ -53,14 +54,18 @@ dialog.help p { color: #e6dcff; }
   gap: 0.5rem;
   pointer-events: none;
 }
-.above, .advice, .panel { background: rgb(16 9 38 / 0.82); border-radius: 1.1rem; }
-.above, .advice { margin: 0; padding: 0.35rem 1.1rem; font-size: 1.1rem; text-align: center; text-wrap: balance; color: #fff3d1; }
+.notices { display: flex; flex-wrap: wrap-reverse; justify-content: center; gap: 0.2rem 0.4rem; }
+.notices p, .panel { background: rgb(16 9 38 / 0.82); border-radius: 1.1rem; }
+.notices p { margin: 0; padding: 0.35rem 1.1rem; font-size: 1.1rem; text-align: center; text-wrap: balance; color: #fff3d1; }
 .above strong { color: var(--pink); font-variant-numeric: tabular-nums; }
 .above.ready strong { color: var(--green); }
 .panel {
   display: flex;
+  flex-wrap: wrap;
+  justify-content: space-between;
   align-items: center;
-  gap: 0.6rem 1.75rem;
+  gap: 0.6rem 1rem;
+  width: 52rem;
   max-width: 100%;
   padding: 0.6rem 0.75rem 0.6rem 1.25rem;
   border: 1px solid rgb(190 160 255 / 0.22);
@@ -74,10 +79,19 @@ dialog.help p { color: #e6dcff; }
 .controls { display: flex; }
 .ledger { display: grid; grid-template-columns: auto 3.7rem; gap: 0 0.4rem; }
 
+.outlook { display: flex; align-items: center; gap: 0.6em; width: 100%; line-height: 1.2; }
+.outlook dl { display: flex; flex: 1; gap: 0.3em; }
+.morning { color: var(--gold); white-space: nowrap; }
+.layer { display: flex; flex: auto; align-items: center; justify-content: center; column-gap: 0.5em; padding: 0.2em 0.4em; border-radius: 0.5rem; background: #251a47; }
+.layer dt { white-space: nowrap; }
+.layer dt, .layer dd { font-size: inherit; text-align: center; text-wrap: balance; }
+.layer[aria-current="true"] { background: var(--gold); }
+.layer[aria-current="true"] > * { color: #251040; }
+
 .gauges { display: flex; gap: 1.5rem; }
 .gauge { --tone: var(--pink); display: grid; grid-template-columns: auto 1fr; gap: 0.35rem; width: 8.5rem; }
 .gauge.ready { --tone: var(--green); }
-.gauge.height { --tone: #ffd36b; }
+.gauge.height { --tone: var(--gold); }
 .gauge .reading, .gauge .altitude { font-weight: 700; color: var(--tone); }
 .forecast .reading::before { content: "→ "; }
 .track { position: relative; grid-column: span 2; height: 0.5rem; border-radius: 1rem; background: #32245a; }
@@ -87,10 +101,12 @@ dialog.help p { color: #e6dcff; }
 .marble { width: 0.5rem; translate: -50%; scale: 1.3; }
 
 @media (max-width: 900px) {
-  .above, .advice { font-size: 1rem; }
-  .panel { flex-wrap: wrap; justify-content: space-between; column-gap: 0; width: min(100%, 26rem); padding-inline: 1rem; }
+  .notices p { font-size: 1rem; }
+  .panel { column-gap: 0; width: min(100%, 26rem); padding-inline: 1rem; }
   .gauges, .gauge { width: 100%; }
   .gauges { gap: 0.8rem; }
+  .outlook { font-size: 0.75rem; }
+  .layer { flex-direction: column; justify-content: start; }
 }
 
 /* In a tall window, this puts the title between the town's signs and the school's spire. */
@@ -99,16 +115,41 @@ dialog.help p { color: #e6dcff; }
   .banner p { font-size: 3.6vw; }
 }
 
-@media (max-height: 520px) {
+@media (max-height: 520px), (max-height: 680px) and (max-width: 900px) {
   .dashboard { bottom: 0.25rem; gap: 0.2rem; }
-  .above, .advice { padding-block: 0.1rem; font-size: 0.85rem; }
-  .panel { flex-wrap: wrap; gap: 0.2rem 1rem; width: auto; padding-block: 0.2rem; font-size: 0.75rem; }
+  .notices p { padding-block: 0.1rem; font-size: 0.85rem; }
+  .panel { gap: 0.2rem 1rem; width: auto; padding-block: 0.2rem; font-size: 0.75rem; }
   .gauges { flex-grow: 1; width: auto; min-width: 0; }
   .gauge { flex-grow: 1; width: 6rem; }
+}
+
+@media (max-height: 680px) and (min-width: 661px) {
+  .layer { flex-direction: row; justify-content: center; }
 }
 
 /* Another row would cover the school here, so only a screen reader gets the button's caption. */
 @media (max-height: 520px) and (max-width: 660px), (max-width: 350px) {
   .panel { column-gap: 0.5rem; padding-inline: 0.75rem 0.25rem; }
   .controls .caption { position: absolute; width: 1px; height: 1px; overflow: hidden; clip-path: inset(50%); }
+}
+
+@media (max-height: 680px) and (max-width: 660px) {
+  .notices p { padding-inline: 0.5rem; font-size: 0.75rem; line-height: 1.25; }
+  .outlook { font-size: 0.65rem; }
+}
+
+/* Here every row is squeezed, and only a screen reader gets the layers' heights. */
+@media (max-height: 480px) and (max-width: 660px) {
+  .panel { row-gap: 0.1rem; line-height: 1.1; }
+  .outlook { line-height: 1; }
+  .layer { justify-content: center; padding-block: 0.1em; }
+  .layer dt { position: absolute; width: 1px; height: 1px; overflow: hidden; clip-path: inset(50%); }
+  .gauge { row-gap: 0.2rem; }
+  .track { height: 0.35rem; }
+  .controls button { height: 1.5rem; min-height: 0; padding-block: 0; }
+}
+
+@media (max-height: 480px) and (max-width: 567px) {
+  .ledger { grid-template-columns: repeat(2, auto 2.9rem); white-space: nowrap; }
+  .ledger dd { text-align: left; }
 }

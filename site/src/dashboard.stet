@@ -1,9 +1,10 @@
-// The gauges, the advice and the buttons along the bottom of the window.
+// The gauges, the weather, the advice and the buttons along the bottom of the window.
 import icons { Icon }
 import ./keys
 import ./play
 import ./rules/balance { Balance, max_level_tilt, max_tilt }
 import ./rules/flight as flights { Flight, summit }
+import ./rules/weather { Weather, layer_meters, top_layer }
 import ./sound
 import ./words
 
@@ -16,16 +17,19 @@ pub view Dashboard() {
 
   <div class="dashboard">
     if play.scene.phase() == :arrived { <h2 class="finale">"School's out!"</h2> }
-    if play.scene.forecast_above() is some(above) {
-      <p class="above" class.ready={above.is_light()}>
-        "Lift in the {words.weather(play.scene.flight.weather_above())} above: "
-        <strong>"{above.lift_percent()}%"</strong>
+    <div class="notices">
+      <p role="status" class="advice">
+        {words.advice(play.scene, play.target, play.is_aimed_by_keys)}
       </p>
-    }
-    <p role="status" class="advice">
-      {words.advice(play.scene, play.target, play.is_aimed_by_keys)}
-    </p>
+      if play.scene.forecast_above() is some(above) {
+        <p class="above" class.ready={above.is_light()}>
+          "Lift in {words.air_above(play.scene.flight)}: "
+          <strong>"{above.lift_percent()}%"</strong>
+        </p>
+      }
+    </div>
     <div class="panel">
+      <Outlook flight={play.scene.flight}/>
       <dl class="gauges" class.forecast={@forecast is not none}>
         <LiftGauge balance={@shown}/>
         <TiltGauge balance={@shown}/>
@@ -39,6 +43,21 @@ pub view Dashboard() {
       </dl>
       <Controls/>
     </div>
+  </div>
+}
+
+// This morning's layers, from the lowest to the highest.
+view Outlook(flight: Flight) {
+  <div class="outlook">
+    <strong class="morning">"Morning {flight.morning}"</strong>
+    <dl>
+      for layer in 1..top_layer {
+        <div class="layer" aria-current={if layer == flight.layer() { "true" } else { "false" }}>
+          <dt>"{layer * layer_meters}–{(layer + 1) * layer_meters} m"</dt>
+          <dd>{words.weather(Weather.of(flight.morning, layer))}</dd>
+        </div>
+      }
+    </dl>
   </div>
 }
 

@@ -1,7 +1,9 @@
 import test_tabs { BrowserTab, css, wait }
-import ./helpers { fling, fly, open_school, point_at, stretch, stretch_by_keys, take_turn }
+import ./helpers {
+  fling, fly, open_school, point_at, stretch, stretch_by_keys, take_turn, wait_for_stop,
+}
 import ./world/camera { Camera }
-import ./world/helpers as world_helpers { takeoff }
+import ./world/helpers as world_helpers { takeoff, ways_up }
 
 with test_tabs
 
@@ -77,17 +79,12 @@ test "Mute is in reach on a small phone that's on its side" {
   expect button.x + button.width <= 568.0
 }
 
-test "in any window, all of the dashboard is in view, and its panel is below the school" {
-  set_time_limit(120s)
-  tab = open_school()
-
-  // This brings up the longest advice and the widest readings.
-  fling(tab, -356, -100, 300)
-  for width in [320, 400, 568, 667, 900, 901] {
-    for height in [320, 400, 520, 521, 700] {
+fn expect_fit(tab: BrowserTab, widths: [Int], heights: [Int]) {
+  for width in widths {
+    for height in heights {
       tab.resize(width, height)
       camera = Camera { width: F64(width), height: F64(height) }
-      for box in tab.bounding_boxes(css(".advice, .panel, .panel dd, .panel button")) {
+      for box in tab.bounding_boxes(css(".notices p, .panel, .morning, .panel dd, .panel button")) {
         expect box.x >= 0.0 and box.x + box.width <= camera.width
         expect box.y >= 0.0 and box.y + box.height <= camera.height
       }
@@ -96,6 +93,60 @@ test "in any window, all of the dashboard is in view, and its panel is below the
       expect tab.bounding_box(css(".panel")).y > camera.origin().y
     }
   }
+}
+
+test "in any window, all of the dashboard is in view, and its panel is below the school" {
+  set_time_limit(120s)
+  tab = open_school()
+
+  // This brings up the longest advice on the street, and the widest tilt.
+  fling(tab, -356, -100, 300)
+  expect_fit(tab, [320, 400, 568, 667, 900, 901], [320, 400, 520, 521, 700])
+}
+
+fn outlook(tab: BrowserTab) -> Text { tab.texts(css(".morning, .layer dd")).join(", ") }
+
+fn take_off(tab: BrowserTab) {
+  for turn in takeoff { take_turn(tab, turn) }
+  wait_for_stop(tab)
+}
+
+test "the keys fly all three mornings, and the dashboard shows each one's weather" {
+  set_time_limit(10m)
+  tab = open_school()
+  expect tab.texts(css(".layer dt")) == ["80–160 m", "160–240 m", "240–320 m"]
+  mornings = [
+    ("Morning 1, left breeze, downpour, right breeze", "left breeze, 142%, 11° right, 80 m"),
+    (
+      "Morning 2, right gale, downpour with left breeze, left gale",
+      "right gale, 189%, 18° left, 80 m",
+    ),
+    (
+      "Morning 3, downpour with right breeze, left gale, downpour with right gale",
+      "Lift in the downpour above: 84%, 126%, 1° left, 79 m",
+    ),
+  ]
+  for i, (layers, first_stop) in mornings {
+    // A small window is quicker to paint.
+    tab.resize(320, 320)
+    expect outlook(tab) == layers and ledger(tab) == ["177.4 m", "0.0 m"]
+    take_off(tab)
+    expect tab.texts(css(".above, [aria-current=true] dd, .reading, .altitude")).join(", ")
+      == first_stop
+
+    // The third morning has the most words to fit.
+    if i == 2 {
+      expect_fit(tab, [901, 900, 661, 660, 568, 567, 320], [681, 680, 521, 481, 480, 320])
+    }
+
+    fly(tab, ways_up[i])
+    expect tab.is_visible("School's out!") and outlook(tab) == layers
+    fly(tab, [:reel_all])
+  }
+
+  expect outlook(tab) == "Morning 4, left breeze, downpour, right breeze"
+  tab.reload()
+  expect outlook(tab) == mornings[0].0
 }
 
 test "the offer to reel a kite in lasts only while the mouse is on it" {

@@ -45,9 +45,13 @@ fn wind_to_blame(flight: Flight) -> Text {
 
 // Air is too heavy for its rain, or else for want of the wind that's holding the school up.
 fn weight_to_blame(flight: Flight) -> Text {
+  if flight.weather_above().is_downpour { return "for {air_above(flight)}" }
+  "for {air_above(flight)}, without the {wind(flight.weather().wind)}"
+}
+
+pub fn air_above(flight: Flight) -> Text {
   above = flight.weather_above()
-  if above.is_downpour { return "for the downpour above" }
-  "for the {weather(above)} above, without the {wind(flight.weather().wind)}"
+  if above.is_downpour { "the downpour above" } else { "the {wind(above.wind)} above" }
 }
 
 pub fn weather(air: Weather) -> Text {
