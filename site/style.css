@@ -84,7 +84,8 @@ dialog.help p { color: #e6dcff; }
 .morning { color: var(--gold); white-space: nowrap; }
 .layer { display: flex; flex: auto; align-items: center; justify-content: center; column-gap: 0.5em; padding: 0.2em 0.4em; border-radius: 0.5rem; background: #251a47; }
 .layer dt { white-space: nowrap; }
-.layer dt, .layer dd { font-size: inherit; text-align: center; text-wrap: balance; }
+.layer dt, .layer dd { font-size: inherit; text-align: center; }
+.layer dd { text-wrap: balance; }
 .layer[aria-current="true"] { background: var(--gold); }
 .layer[aria-current="true"] > * { color: #251040; }
 
