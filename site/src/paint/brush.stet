@@ -64,6 +64,19 @@ pub fn fill_band(pen: Pen, camera: Camera, top: F64, bottom: F64) {
   pen.fill_rect(-camera.right() - 1.0, top, 2.0 * camera.right() + 2.0, bottom - top)
 }
 
+// The part of the stage between two heights. What's painted in it fades out toward both.
+pub data Band { top: F64, bottom: F64 }
+
+pub fn Band.shades(self, pen: Pen, color: Color, opacity: F64) -> CanvasGradient {
+  fade = min(70.0 / (@bottom - @top), 0.5)
+  shades = pen.create_linear_gradient(0, @top, 0, @bottom)
+  for (at, share) in [(0.0, 0.0), (fade, 1.0), (1.0 - fade, 1.0), (1.0, 0.0)] {
+    shades.add_color_stop(at, color.css(opacity: opacity * share))
+  }
+
+  shades
+}
+
 // A canvas that's never shown, for working on a smaller copy of the picture.
 pub fn scratch_pen() -> Pen? { document.create_element("canvas").get_context("2d") }
 

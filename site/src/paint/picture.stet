@@ -7,6 +7,7 @@ import ../world/scene { Scene, Target }
 import ./clouds
 import ./homework
 import ./kites
+import ./layers
 import ./rain
 import ./school
 import ./street
@@ -31,7 +32,9 @@ pub fn Easel.paint(self, scene: Scene, target: Target?) {
   sunrise.paint(pen, scene.sky, scene.height)
   town.paint(pen, scene.sky, scene.height)
   clouds.paint_far(pen, scene.sky, scene.height)
+  layers.paint(pen, scene)
   school.paint(pen, scene, posture)
+  if scene.flight.weather().is_downpour { rain.paint_runoff(pen, scene.sky, posture) }
   kites.paint(pen, scene, posture, target)
   homework.paint(pen, scene, posture)
   street.paint(pen, @blurs[0], scene.sky, scene.height)

@@ -1,25 +1,58 @@
-// Paints the rain, which slants with the wind and thins out inside the clouds.
+// Paints the rain, which slants with the wind. The drizzle thins out inside the clouds.
 import browser
-import ../world/geometry { ease, mix }
+import ../world/geometry { ease, line, mix }
+import ../world/posture { Posture }
 import ../world/sky { Sky }
-import ./brush { Pen, scatter, stroke }
+import ./brush { Band, Pen, fill_band, rgb, scatter, stroke }
+
+const eaves = line([(-228, -180), (228, -180), (-58, -348), (58, -348)])
 
 pub fn paint(pen: Pen, sky: Sky, height: F64) {
+  drops = (260.0 * (1.0 - ease(height, 2200.0, 2900.0))).to_int_clamped()
+  trace_drops(pen, sky, drops, height, 1.0)
+  stroke(pen, "rgb(170 190 255 / 0.22)", 1.2)
+}
+
+pub fn paint_downpour(pen: Pen, sky: Sky, band: Band) {
+  pen.fill_style = band.shades(pen, rgb(0x1c3470), 0.5)
+  fill_band(pen, sky.camera, band.top, band.bottom)
+  trace_drops(pen, sky, 700, 700.0 * sky.seconds, 2.6)
+  pen.stroke_style = band.shades(pen, rgb(0x9cc4ff), 0.42)
+  pen.line_width = 1.8
+  pen.stroke()
+}
+
+// The water pours from the lower eaves past the yard, and from the tower's onto the roof.
+pub fn paint_runoff(pen: Pen, sky: Sky, posture: Posture) {
+  pen.begin_path()
+  for salt, eave in eaves {
+    (lip, fall) = (posture.place(eave), if eave.y < -200.0 { 70.0 } else { 360.0 })
+    for i in 0..(fall / 8.0).to_int_clamped() {
+      age = (sky.seconds * 1.5 + scatter(i, 14 + salt)).floor_mod(1.0)
+      throw = eave.x * mix(0.1, 0.26, scatter(i, 18))
+      (from, to) = (0.9 * age, 0.9 * age + 0.1)
+      pen.move_to(lip.x + throw * from, lip.y + fall * from * from)
+      pen.line_to(lip.x + throw * to, lip.y + fall * to * to)
+    }
+  }
+
+  stroke(pen, "rgb(190 225 255 / 0.85)", 2.6)
+}
+
+// Each drop has fallen `further` than its own speed has taken it.
+fn trace_drops(pen: Pen, sky: Sky, drops: Int, further: F64, size: F64) {
   camera = sky.camera
   (width, depth) = (2.0 * camera.right(), camera.bottom() - camera.top())
-  drops = (260.0 * (1.0 - ease(height, 2200.0, 2900.0))).to_int_clamped()
   slant = 0.3 * sky.wind()
   pen.begin_path()
   for i in 0..drops {
     nearness = scatter(i, 11)
     fallen = (
-      scatter(i, 12) * depth + sky.seconds * mix(600.0, 1100.0, nearness) + height
+      scatter(i, 12) * depth + sky.seconds * mix(600.0, 1100.0, nearness) + further
     ).floor_mod(depth)
     x = (scatter(i, 13) * width + fallen * slant).floor_mod(width) - camera.right()
-    length = mix(10.0, 30.0, nearness)
+    length = size * mix(10.0, 30.0, nearness)
     pen.move_to(x, camera.top() + fallen)
     pen.line_to(x + slant * length, camera.top() + fallen + length)
   }
-
-  stroke(pen, "rgb(170 190 255 / 0.22)", 1.2)
 }

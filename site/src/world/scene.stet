@@ -35,9 +35,10 @@ pub type Scene {
   pub readonly classroom: Classroom = Classroom(),
   pub readonly grip: Grip? = none,
 
-  // These follow the flight's altitude and strain a little late, so that nothing starts with a
-  // jerk.
+  // These follow the flight's altitude, layer and strain a little late, so that nothing starts
+  // with a jerk.
   pub readonly height: F64 = 0.0,
+  pub readonly layer: F64 = 0.0,
   pub readonly looseness: F64 = 0.0,
 
   rocking: Rocking = Rocking.resting_at(0),
@@ -330,5 +331,6 @@ fn Scene.step(edit self, ms: StepMs) {
 
   catching_up = F64(ms) / camera_lag_ms
   @height = mix(@height, F64(@flight.altitude) / 1000.0, catching_up)
+  @layer = mix(@layer, F64(@flight.layer()), catching_up)
   @looseness = mix(@looseness, F64(@flight.strain_ms) / F64(flight.tearing_ms), catching_up)
 }

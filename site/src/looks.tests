@@ -1,0 +1,61 @@
+// What the weather and the scenery look like on the way up.
+import test_tabs { BrowserTab, TestColor, css, open_blank_tab, wait }
+import ./helpers { color_at, fly, take_turn }
+import ./world/helpers as world_helpers { takeoff, ways_up }
+
+with test_tabs
+
+// With less motion from the start, the scenery is the same in every frame.
+fn open_still_school() -> BrowserTab {
+  tab = open_blank_tab()
+  tab.resize(800, 460)
+  tab.set_frame_rate(4)
+  tab.set_reduced_motion(true)
+  tab.visit("/")
+  wait(1s)
+  tab
+}
+
+// Two rows of pixels near the left edge of the window, or if `side` is 1, near the right. A single
+// row could pass between the streams of a breeze.
+fn patch(tab: BrowserTab, side: Int, y: Int) -> List<TestColor> {
+  List.filled_by(96, i => color_at(tab, side * (600 + 2 * i), y + i % 2 * 70))
+}
+
+// The town and the night are redder than they're green, and the weather isn't.
+fn streaks(colors: [TestColor]) -> Int { colors.count(color => color.g > max(color.r, 75)) }
+
+fn is_pouring_off_eaves(tab: BrowserTab) -> Bool {
+  List.filled_by(12, i => color_at(tab, 210 + 4 * i, -60)).count(color => color.g > 125) >= 3
+}
+
+test "each layer is seen coming and then all around, and with less motion it holds still" {
+  set_time_limit(10m)
+  tab = open_still_school()
+  (overhead, beside) = (-560, -40)
+  expect streaks(patch(tab, -1, overhead)) == 0
+  for turn in takeoff { take_turn(tab, turn) }
+  wait(5500ms)
+  expect tab.texts(css(".altitude")) == ["68 m"]
+  expect streaks(patch(tab, -1, overhead)) > 0 and streaks(patch(tab, -1, beside)) == 0
+  wait(5s)
+  breeze = patch(tab, -1, beside)
+  expect streaks(breeze) > 0 and streaks(patch(tab, 1, beside)) == 0
+  wait(500ms)
+  expect patch(tab, -1, beside) == breeze
+
+  fly(tab, ways_up[0][..1])
+  expect streaks(patch(tab, 1, overhead)) > 0 and streaks(patch(tab, 1, beside)) == 0
+  expect not is_pouring_off_eaves(tab)
+  fly(tab, ways_up[0][1..2])
+  wait(3s)
+  downpour = patch(tab, 1, beside)
+  expect streaks(downpour) > 0 and is_pouring_off_eaves(tab)
+  wait(500ms)
+  expect patch(tab, 1, beside) == downpour
+
+  fly(tab, ways_up[0][2..] + [:reel_all])
+  for turn in takeoff { take_turn(tab, turn) }
+  wait(10500ms)
+  expect streaks(patch(tab, 1, beside)) > streaks(breeze) and streaks(patch(tab, -1, beside)) == 0
+}
