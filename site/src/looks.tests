@@ -1,7 +1,10 @@
 // What the weather and the scenery look like on the way up.
 import test_tabs { BrowserTab, TestColor, css, open_blank_tab, wait }
 import ./helpers { color_at, fly, take_turn }
+import ./world/camera { Camera }
+import ./world/geometry { Point, middle_of, point }
 import ./world/helpers as world_helpers { takeoff, ways_up }
+import ./world/scene as scenes { Scene }
 
 with test_tabs
 
@@ -58,4 +61,31 @@ test "each layer is seen coming and then all around, and with less motion it hol
   for turn in takeoff { take_turn(tab, turn) }
   wait(10500ms)
   expect streaks(patch(tab, 1, beside)) > streaks(breeze) and streaks(patch(tab, -1, beside)) == 0
+}
+
+fn color_of(tab: BrowserTab, at: Point) -> TestColor {
+  color_at(tab, at.x.round().to_int_clamped(), at.y.round().to_int_clamped())
+}
+
+test "the kite that a breeze catches is on a bright, straight line, and the other isn't" {
+  set_time_limit(240s)
+  tab = open_still_school()
+
+  // This scene is given the same flings as the page's.
+  var scene = Scene()
+  scene.sky.camera = Camera { width: 800.0, height: 460.0 }
+  for turn in takeoff {
+    take_turn(tab, turn)
+    world_helpers.take_turn(edit scene, turn)
+  }
+
+  wait(10s)
+  scene.advance(10_000)
+  bright = scene.fleet.kites[..2].map(kite => {
+    knot = scene.posture().joint(kite.piece.knot)
+    sail = middle_of(kite.joints(scene.sky, kite.throw.joints)[..kite.outline.size])
+    [0.1, 0.2, 0.3, 0.4, 0.5].all(share => color_of(tab, knot.toward(sail, share)).r > 150)
+  })
+
+  expect bright == [true, false]
 }

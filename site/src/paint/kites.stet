@@ -5,7 +5,7 @@ import ../world/geometry { Point, middle_of, mix, point }
 import ../world/kite { Kite }
 import ../world/posture { Posture }
 import ../world/scene { Scene, Target }
-import ./brush { Pen, disc, fill_path, rgb, stroke }
+import ./brush { Pen, disc, fill_path, rgb, stroke, trace_path }
 import ./neon
 import ./sunrise
 
@@ -18,7 +18,15 @@ pub fn paint(pen: Pen, scene: Scene, posture: Posture, target: Target?) {
     outline = joints[..kite.outline.size]
     is_chosen = target == :kite(piece.knot)
     color = if is_chosen { "white" } else { string_color(scene.height) }
-    paint_string(pen, kite, posture.joint(piece.knot), middle_of(outline), color)
+    (knot, strain) = (posture.joint(piece.knot), kite.strain(scene.sky))
+    if strain > 0.0 {
+      paint_taut_string(pen, knot, middle_of(outline), strain, is_chosen)
+    } else {
+      paint_string(pen, kite, knot, middle_of(outline), color)
+    }
+
+    disc(pen, knot, 6.0, "#31205a")
+    disc(pen, knot, 4.0, "white")
     paint_sail(pen, kite, outline, is_chosen)
     neon.paint_tube(pen, piece.from, joints, true)
   }
@@ -36,8 +44,12 @@ fn paint_string(pen: Pen, kite: Kite, knot: Point, end: Point, color: Str) {
   pen.move_to(knot.x, knot.y)
   pen.quadratic_curve_to(bend.x, bend.y, end.x, end.y)
   stroke(pen, color, 1.4)
-  disc(pen, knot, 6.0, "#31205a")
-  disc(pen, knot, 4.0, "white")
+}
+
+fn paint_taut_string(pen: Pen, knot: Point, end: Point, strain: F64, is_chosen: Bool) {
+  trace_path(pen, [knot, end])
+  stroke(pen, "rgb(255 200 70 / 0.3)", mix(5.0, 11.0, strain))
+  stroke(pen, if is_chosen { "white" } else { "#fff0a8" }, mix(2.0, 3.6, strain))
 }
 
 // The sail is only light, in panels that take their colors from the tube around them.

@@ -1,5 +1,6 @@
-import ./blueprint { Part }
-import ./geometry { Point }
+import ./blueprint { Part, schoolhouse }
+import ./geometry { Point, point }
+import ./scene as scenes { Scene }
 
 // A ray from a point crosses an outline an odd number of times just if the point is inside it.
 pub fn is_inside(at: Point, outline: [Point]) -> Bool {
@@ -33,3 +34,23 @@ pub const ways_up: List<List<Turn>> = [
     :fling(:left_window, 1), :fling(:word, 5), :fling(:flag, 5), :fling(:right_wall, 5),
   ],
 ]
+
+pub fn stretch(edit scene: Scene, part: Part, links: Int) {
+  expect scene.pinch_part(part)
+  start = scene.grip?.start else panic("nothing is held")
+  scene.pull_to(start + point(0.0, 1.25 * F64(links)))
+}
+
+pub fn take_turn(edit scene: Scene, turn: Turn) {
+  match turn {
+    :fling(part, presses) => {
+      stretch(edit scene, part, 44 * presses)
+      expect scene.let_go() is not none
+    }
+    :reel(part) => {
+      tied = scene.fleet.tube.flown.first_where(piece => schoolhouse.links[piece.knot].part == part)
+      scene.reel(tied?.knot else panic("that part has no kite"))
+    }
+    :reel_all => scene.reel_all()
+  }
+}

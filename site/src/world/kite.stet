@@ -1,6 +1,7 @@
 // One kite's journey: it twangs out of the hand, folds, rides the wind, and may be reeled back.
 import ../rules/tube { Piece }
 import ../rules/wobble { StepMs, Wobble }
+import ./blueprint { arms }
 import ./geometry { Point, ease, encloses, point, polar }
 import ./shapes { Shape }
 import ./sky { Perch, Sky }
@@ -62,12 +63,23 @@ pub fn Kite.folding(self) -> F64 { ease(F64(@wobble.age_ms), 0.0, folding_ms) }
 // Each kite has its own clock, so that they don't all bob together.
 fn Kite.seconds(self, sky: Sky) -> F64 { sky.seconds + F64(@piece.knot) }
 
+// How hard the weather tugs at it, from 0 to 1.
+pub fn Kite.strain(self, sky: Sky) -> F64 {
+  match sky.weather.wind_at(arms[@piece.knot]) {
+    :still => 0.0
+    :breeze(_) => 0.5
+    :gale(_) => 1.0
+  }
+}
+
 // Its joints once it has folded, about its center, as the wind turns it.
 fn Kite.folded(self, sky: Sky) -> List<Point> {
   seconds = @seconds(sky)
   tumble = @throw.recoil.x / 110.0 * @wobble.ring(1100.0)
-  heading = polar(1.0, tumble - 0.25 * sky.wind() + 0.12 * (seconds * 1.3).sin())
-  shapes.with_tail(@outline, @piece.size(), sky.wind(), seconds).map(joint => joint.turned(heading))
+  shudder = 0.05 * @strain(sky) * (seconds * 17.0).sin()
+  flutter = seconds * (1.0 + 2.0 * @strain(sky))
+  heading = polar(1.0, tumble + shudder - 0.25 * sky.wind() + 0.12 * (seconds * 1.3).sin())
+  shapes.with_tail(@outline, @piece.size(), sky.wind(), flutter).map(joint => joint.turned(heading))
 }
 
 pub fn Kite.center(self, sky: Sky) -> Point { @center_of(@folded(sky), sky) }

@@ -3,32 +3,12 @@ import ../rules/balance { Balance }
 import ../words
 import ./blueprint { Part, schoolhouse }
 import ./geometry { point }
-import ./helpers { Turn, takeoff, ways_up }
+import ./helpers { Turn, stretch, take_turn, takeoff, ways_up }
 import ./scene as scenes { Scene }
-
-fn stretch(edit scene: Scene, part: Part, links: Int) {
-  expect scene.pinch_part(part)
-  start = scene.grip?.start else panic("nothing is held")
-  scene.pull_to(start + point(0.0, 1.25 * F64(links)))
-}
 
 // Takes some turns at once, and then waits for a minute.
 fn play(edit scene: Scene, turns: [Turn]) {
-  for turn in turns {
-    match turn {
-      :fling(part, presses) => {
-        stretch(edit scene, part, 44 * presses)
-        expect scene.let_go() is not none
-      }
-      :reel(part) => {
-        tied =
-          scene.fleet.tube.flown.first_where(piece => schoolhouse.links[piece.knot].part == part)
-        scene.reel(tied?.knot else panic("that part has no kite"))
-      }
-      :reel_all => scene.reel_all()
-    }
-  }
-
+  for turn in turns { take_turn(edit scene, turn) }
   scene.advance(60_000)
 }
 
@@ -105,6 +85,17 @@ test "a breeze tips the school that's drawn, and the children slide" {
   scene = first_morning(0)
   expect 10.0 < scene.angle().to_degrees() <= 11.0
   expect scene.classroom.children.all(child => child.place > 0)
+}
+
+fn strains(scene: Scene) -> List<F64> { scene.fleet.kites[..4].map(kite => kite.strain(scene.sky)) }
+
+// The clock's knot is exactly in the middle, and the door's is a little to the right.
+test "a kite strains just while the wind is on the side of its knot, and most in a gale" {
+  expect strains(first_morning(0)) == [0.5, 0.0, 0.0, 0.0]
+  expect strains(first_morning(2)) == [0.0, 0.0, 0.0, 0.0]
+  var scene = start_of(2)
+  play(edit scene, takeoff)
+  expect strains(scene) == [0.0, 1.0, 0.0, 1.0]
 }
 
 test "a school that has torn loose is drawn off the street, at its flight's height" {

@@ -324,6 +324,7 @@ fn Scene.step(edit self, ms: StepMs) {
     reweigh(@fleet.tube, @flight, edit @balance, edit @balance_above, edit @rocking)
   }
 
+  @sky.weather = @flight.weather()
   @rocking.advance(ms)
   @classroom.advance(ms, @rocking)
   for edit twang in @twangs { twang.wobble.advance(ms) }

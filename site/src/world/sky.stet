@@ -1,5 +1,6 @@
 // The part of the stage in which kites fly, and the wind that blows there.
 import ../rules/span { Span }
+import ../rules/weather as weathers { Weather, calm }
 import ./camera { Camera }
 import ./geometry { Point, ease, mix, point }
 
@@ -7,8 +8,8 @@ import ./geometry { Point, ease, mix, point }
 // `up` from 0 to 1.
 pub data Perch { across: F64, up: F64 }
 
-// `seconds` is the clock for the weather and the scenery.
-pub data Sky { camera: Camera = Camera {}, seconds: F64 = 0.0 }
+// `seconds` is the clock for the wind and the scenery, and `weather` is what the school is in.
+pub data Sky { camera: Camera = Camera {}, seconds: F64 = 0.0, weather: Weather = calm }
 
 const margin = 95.0
 const elbow_room = 190.0
