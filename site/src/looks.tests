@@ -1,7 +1,9 @@
 // What the weather and the scenery look like on the way up.
 import test_tabs { BrowserTab, TestColor, css, open_blank_tab, wait }
 import ./helpers { color_at, fly, take_turn }
+import ./world/blueprint { schoolhouse }
 import ./world/camera { Camera }
+import ./world/figures
 import ./world/geometry { Point, middle_of, point }
 import ./world/helpers as world_helpers { takeoff, ways_up }
 import ./world/scene as scenes { Scene }
@@ -88,4 +90,30 @@ test "the kite that a breeze catches is on a bright, straight line, and the othe
   })
 
   expect bright == [true, false]
+}
+
+fn brightness(color: TestColor) -> Int { max(color.r, max(color.g, color.b)) }
+
+test "inside the cloud, the tube, the knots and the children keep their full colors" {
+  set_time_limit(240s)
+  tab = open_still_school()
+  var scene = Scene()
+  for turn in takeoff + ways_up[0][..4] {
+    fly(tab, [turn])
+    world_helpers.take_turn(edit scene, turn)
+    scene.advance(60_000)
+    if scene.flight.meters() < 240 { continue }
+    wait(5s)
+    (posture, tube) = (scene.posture(), scene.fleet.tube)
+    for link in 0..tube.standing.size by 20 {
+      if tube.is_standing(link) and schoolhouse.links[link].is_lit {
+        expect brightness(color_of(tab, posture.joint(link))) > 235
+      }
+    }
+
+    for piece in tube.flown[..2] { expect color_of(tab, posture.joint(piece.knot)).g > 240 }
+    shirt = figures.of_class(scene, posture)[0][3]
+    expect shirt.color == "#e0a92e"
+    expect color_of(tab, shirt.path[2].toward(middle_of(shirt.path), 0.4)).r >= 0xe0
+  }
 }

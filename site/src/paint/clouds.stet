@@ -13,18 +13,15 @@ const far_banks = List.filled_by(15, i => {
   Bank { height: 3930.0 - 34.0 * row - 4.6 * row * row, puff: min(26.0 + 17.0 * row, 130.0) }
 })
 
-// These pass in front of the schoolhouse.
+// These are thin, and pass just behind the schoolhouse. In front, they'd wash it out.
 const near_banks = [
   Bank { height: 3330.0, puff: 170.0 },
   Bank { height: 3080.0, puff: 190.0 },
   Bank { height: 2700.0, puff: 170.0 },
 ]
 
-pub fn paint_far(pen: Pen, sky: Sky, height: F64) {
+pub fn paint(pen: Pen, sky: Sky, height: F64) {
   for i, bank in far_banks { paint_bank(pen, sky, bank, height - bank.height, i, 1.0) }
-}
-
-pub fn paint_near(pen: Pen, sky: Sky, height: F64) {
   for i, bank in near_banks {
     paint_bank(pen, sky, bank, height - bank.height, 20 + i, 0.62)
   }

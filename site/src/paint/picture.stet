@@ -31,7 +31,7 @@ pub fn Easel.paint(self, scene: Scene, target: Target?) {
   @aim(camera)
   sunrise.paint(pen, scene.sky, scene.height)
   town.paint(pen, scene.sky, scene.height)
-  clouds.paint_far(pen, scene.sky, scene.height)
+  clouds.paint(pen, scene.sky, scene.height)
   layers.paint(pen, scene)
   school.paint(pen, scene, posture)
   if scene.flight.weather().is_downpour { rain.paint_runoff(pen, scene.sky, posture) }
@@ -40,7 +40,6 @@ pub fn Easel.paint(self, scene: Scene, target: Target?) {
   street.paint(pen, @blurs[0], scene.sky, scene.height)
   paint_over_street(pen, scene, posture, target)
   street.paint_threads(pen, scene, posture)
-  clouds.paint_near(pen, scene.sky, scene.height)
   school.paint_hand(pen, scene, posture, target)
   rain.paint(pen, scene.sky, scene.height)
   @bloom(1.0 - 0.85 * sunrise.daylight(scene.height))
