@@ -49,13 +49,14 @@ test "a kite is found where it flies, until it's reeled" {
 
 test "eight kites that are aimed at one spot spread out, and stay in view" {
   sky = Sky { camera: each(Camera {}, Camera { width: 390.0, height: 800.0 }) }
-  var taken = List<Perch>()
+  links = each(20, 220)
+  var taken = List<(Perch, Int)>()
   for _ in 0..8 {
-    perch = sky.find_perch(point(-300.0, -500.0), taken)
+    perch = sky.find_perch(point(-300.0, -500.0), links, taken)
     at = sky.place(perch)
     expect at.x.abs() < sky.camera.right() and at.y > sky.camera.top()
-    expect taken.all(other => sky.place(other).distance_to(at) > 110.0)
-    taken.push(perch)
+    expect taken.all(other => sky.place(other.0).distance_to(at) > 110.0)
+    taken.push((perch, links))
   }
 }
 

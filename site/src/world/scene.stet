@@ -210,7 +210,8 @@ fn Scene.launch(edit self, held: Grip, piece: Piece, posture: Posture) {
   joints = held.stretch(piece, posture).map(joint => joint - held.hand)
   recoil = (-held.pull()).limited_to(strongest_recoil)
   aim = point(1.5 * held.start.x + 0.8 * recoil.x, -600.0 + recoil.y)
-  perch = @sky.find_perch(aim, @fleet.kites.map(kite => kite.perch))
+  perch =
+    @sky.find_perch(aim, piece.size(), @fleet.kites.map(kite => (kite.perch, kite.piece.size())))
   if @fleet.launch(piece, Throw { hand: held.hand, recoil, joints }, perch) {
     reweigh(@fleet.tube, @flight, edit @balance, edit @balance_above, edit @rocking)
   }

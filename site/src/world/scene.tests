@@ -242,6 +242,44 @@ test "a kite starts as the piece in the hand, and ends joint for joint in its ow
   }
 }
 
+// The four kites of a takeoff, each pulled this far down in this window.
+fn four_kites(camera: Camera, distance: F64) -> Scene {
+  var scene = Scene()
+  scene.sky.camera = camera
+  for part in [Part.left_fence, :right_fence, :clock, :door] {
+    expect scene.pinch_part(part)
+    fling_link(edit scene, scene.grip?.knot else panic("nothing is held"), distance)
+  }
+
+  scene
+}
+
+// Neither one's glow touches the other's.
+fn are_apart(these: [Point], those: [Point]) -> Bool {
+  these.all(at => those.all(other => other.distance_to(at) > 10.0))
+}
+
+// Through a whole turn of the wind, as the school climbs and then hangs in the breeze.
+fn expect_kites_apart(edit scene: Scene) {
+  flag_links = schoolhouse.links.count(link => link.part == :flag)
+  for _ in 0..12 {
+    scene.advance(3000)
+    scene.sky.seconds += 3.0
+    drawn = scene.fleet.kites.map(kite => kite.joints(scene.sky, kite.throw.joints))
+    for i, joints in drawn {
+      expect are_apart(joints, scene.posture().joints(0, flag_links))
+      expect drawn[..i].all(other => are_apart(joints, other))
+    }
+  }
+}
+
+const phone = Camera { width: 390.0, height: 800.0 }
+
+test "on a phone, four full kites keep clear of each other and of the flag" {
+  var scene = four_kites(phone, each(275.0, -275.0))
+  expect_kites_apart(edit scene)
+}
+
 type Flings = List<(u16, u8)> where it.size <= 8
 
 // The scene once it has settled, in a window that's narrow enough for the kites to crowd.

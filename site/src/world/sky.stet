@@ -13,6 +13,7 @@ pub data Sky { camera: Camera = Camera {}, seconds: F64 = 0.0, weather: Weather 
 
 const margin = 95.0
 const elbow_room = 190.0
+const rooftop = 400.0
 
 // The wind gusts, and now and then turns. It's from -1 to 1, and positive when it blows to the
 // right.
@@ -23,8 +24,8 @@ pub fn Sky.wind(self) -> F64 {
 // Perches lie in an arch over the schoolhouse.
 pub fn Sky.place(self, perch: Perch) -> Point {
   x = perch.across * min(@camera.right() - margin, 640.0)
-  lowest = mix(560.0, 400.0, ease(x.abs(), 60.0, 560.0))
-  highest = min(-@camera.top() - margin, 900.0)
+  lowest = mix(560.0, rooftop, ease(x.abs(), 60.0, 560.0))
+  highest = min(-@camera.top() - margin, 1300.0)
   point(x, -mix(lowest, highest, perch.up))
 }
 
@@ -42,17 +43,28 @@ pub fn Sky.place_in_view(self, perch: Perch, shape: [Point], clearance: Point) -
   at + point(Span(low.x, high.x).shove_into(across), Span(low.y, high.y).shove_into(down))
 }
 
-// The perch that's nearest to `aim`, among those that are clear of the ones already taken. If the
-// sky is full, it's one of the least crowded.
-pub fn Sky.find_perch(self, aim: Point, taken: [Perch]) -> Perch {
-  others = taken.map(perch => @place(perch))
+// The perch that's nearest to `aim`, among those at which a kite of so many links is clear of the
+// ones already taken. If the sky is full, it's one of the least crowded.
+pub fn Sky.find_perch(self, aim: Point, links: Int, taken: [(Perch, Int)]) -> Perch {
+  others = taken.map(((perch, size)) => (@place(perch), @berth(size)))
+  berth = @berth(links)
   choices =
     List.filled_by(25 * 5, i => Perch { across: F64(i / 5 - 12) / 12.0, up: F64(i % 5) / 4.0 })
   best = choices.min_by(perch => {
     at = @place(perch)
-    crowding = others.sum(other => max(elbow_room - other.distance_to(at), 0.0).powi(2))
-    at.distance_to(aim) + crowding / 8.0
+    crowding = others.sum(((other, its_berth)) => {
+      // With its tail, a kite needs more room up and down than to the sides.
+      gap = other - at
+      overlap = berth + its_berth - point(gap.x, 0.7 * gap.y).length()
+      max(max(elbow_room - gap.length(), overlap), 0.0).powi(2)
+    })
+
+    trailing = max(at.y + 1.8 * berth + rooftop, 0.0).powi(2)
+    at.distance_to(aim) + (crowding + trailing) / 8.0
   })
 
   best else panic("there are always perches to choose from")
 }
+
+// In a tall window there's sky to spare, so each kite is given room that suits its size.
+fn Sky.berth(self, links: Int) -> F64 { 0.85 * F64(links) * ease(-@camera.top(), 700.0, 1000.0) }
