@@ -33,7 +33,7 @@ var holder: Int? = none
 var part = Part.word
 
 pub fn advance(ms: Int, camera: Camera) {
-  @scene.sky.camera = camera
+  @scene.fit_to(camera)
 
   // Stopping the sky's clock stills the rain, the wind and the flickering signs.
   if not Window.matches_media("(prefers-reduced-motion: reduce)") {

@@ -9,8 +9,10 @@ pub data Camera { width: F64 = 1280.0, height: F64 = 800.0 }
 
 pub fn Camera.scale(self) -> F64 { min(@width / least_width, @height / least_height) }
 
+pub fn Camera.is_tall(self) -> Bool { @width < @height }
+
 pub fn Camera.origin(self) -> Point {
-  point(@width / 2.0, @height * (if @width < @height { 0.66 } else { 0.73 }))
+  point(@width / 2.0, @height * (if @is_tall() { 0.66 } else { 0.73 }))
 }
 
 pub fn Camera.to_stage(self, on_screen: Point) -> Point { (on_screen - @origin()) / @scale() }

@@ -35,6 +35,17 @@ pub fn Fleet.launch(edit self, piece: Piece, take throw: Throw, perch: Perch) ->
   true
 }
 
+pub fn perch_among(others: [Kite], sky: Sky, aim: Point, piece: Piece) -> Perch {
+  sky.find_perch(aim, piece.size(), others.map(kite => (kite.perch, kite.piece.size())))
+}
+
+// Gives each kite the perch that it would have had, if it had been flung into this sky.
+pub fn Fleet.perch_again(edit self, sky: Sky) {
+  for i in 0..@kites.size {
+    @kites[i].perch = perch_among(@kites[..i], sky, @kites[i].throw.aim, @kites[i].piece)
+  }
+}
+
 fn Fleet.rarest_shape(self) -> Shape {
   Shape.all.min_by(shape => @kites.count(kite => kite.shape == shape)) else :diamond
 }

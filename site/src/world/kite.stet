@@ -15,9 +15,9 @@ const clearance = Point { x: 32.0, y: 15.0 }
 
 type ReeledMs = Int where 0 <= it <= reeling_ms
 
-// How a piece left the hand. `joints` are measured from the hand, and `recoil` points the way that
-// the tube was pulling.
-pub data Throw { hand: Point, recoil: Point, joints: List<Point> }
+// How a piece left the hand. `joints` are measured from the hand, `recoil` points the way that the
+// tube was pulling, and `aim` is where in the sky that sent it.
+pub data Throw { hand: Point, recoil: Point, joints: List<Point>, aim: Point = Point {} }
 
 pub data Kite {
   piece: Piece,

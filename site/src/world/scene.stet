@@ -7,10 +7,11 @@ import ../rules/tube { Piece, Tube }
 import ../rules/weather as weathers { Weather }
 import ../rules/wobble { StepMs, Wobble, max_step_ms }
 import ./blueprint { Part, arms, schoolhouse }
-import ./fleet { Fleet, has_moved_on, is_reeled_at, time_adds_up }
+import ./camera { Camera }
+import ./fleet { Fleet, has_moved_on, is_reeled_at, perch_among, time_adds_up }
 import ./geometry { Point, middle_of, mix, point }
 import ./grip { Grip }
-import ./kite { Throw }
+import ./kite { Kite, Throw }
 import ./posture { Posture, Tug }
 import ./sky { Sky }
 
@@ -55,7 +56,7 @@ pub type Scene {
   // A hand can only hold tube that's still in the building.
   claim if @grip is some(held) { @fleet.tube.is_standing(held.knot) }
   // Pinching, pulling and putting back make no kite, and disturb none.
-  claim every method except [let_go, launch, reel, reel_all, advance, step] {
+  claim every method except [let_go, launch, reel, reel_all, fit_to, advance, step] {
     identical(@fleet, old @fleet)
   }
   // Neither time nor another kite moves the hand.
@@ -74,6 +75,18 @@ pub fn Scene.new() -> Scene {
     balance_above: Balance.of(fleet.tube, arms, Flight().weather_above()),
     fleet,
   }
+}
+
+// Kites that shared a wide sky would pile up in a tall one, so they move as a phone is turned.
+pub fn Scene.fit_to(edit self, camera: Camera) {
+  claim @fleet.tube == old @fleet.tube
+  claim every i, kite in old @fleet.kites {
+    identical(@fleet.kites[i], Kite { ..kite, perch: @fleet.kites[i].perch })
+  }
+
+  must_move = camera != @sky.camera and (camera.is_tall() or @sky.camera.is_tall())
+  @sky.camera = camera
+  if must_move { @fleet.perch_again(@sky) }
 }
 
 pub fn Scene.phase(self) -> Phase { @flight.phase(@balance, @balance_above) }
@@ -210,9 +223,8 @@ fn Scene.launch(edit self, held: Grip, piece: Piece, posture: Posture) {
   joints = held.stretch(piece, posture).map(joint => joint - held.hand)
   recoil = (-held.pull()).limited_to(strongest_recoil)
   aim = point(1.5 * held.start.x + 0.8 * recoil.x, -600.0 + recoil.y)
-  perch =
-    @sky.find_perch(aim, piece.size(), @fleet.kites.map(kite => (kite.perch, kite.piece.size())))
-  if @fleet.launch(piece, Throw { hand: held.hand, recoil, joints }, perch) {
+  perch = perch_among(@fleet.kites, @sky, aim, piece)
+  if @fleet.launch(piece, Throw { hand: held.hand, recoil, joints, aim }, perch) {
     reweigh(@fleet.tube, @flight, edit @balance, edit @balance_above, edit @rocking)
   }
 }

@@ -1,4 +1,3 @@
-import ./camera { Camera }
 import ./helpers { is_inside }
 
 const left_wall = Point { x: -200.0, y: -100.0 }
@@ -275,8 +274,9 @@ fn expect_kites_apart(edit scene: Scene) {
 
 const phone = Camera { width: 390.0, height: 800.0 }
 
-test "on a phone, four full kites keep clear of each other and of the flag" {
-  var scene = four_kites(phone, each(275.0, -275.0))
+test "on a phone, four full kites keep clear of each other and of the flag, even if it was turned" {
+  var scene = four_kites(each(phone, Camera { width: 800.0, height: 390.0 }), each(275.0, -275.0))
+  scene.fit_to(phone)
   expect_kites_apart(edit scene)
 }
 
