@@ -117,3 +117,11 @@ test "inside the cloud, the tube, the knots and the children keep their full col
     expect color_of(tab, shirt.path[2].toward(middle_of(shirt.path), 0.4)).r >= 0xe0
   }
 }
+
+test "the blacked-out tube that crosses a window is only a shade darker than the glass" {
+  tab = open_still_school()
+
+  // It runs from (-120, -150) to (-20, -132), and the other pane has none.
+  (tube, glass) = (color_at(tab, -95, -145), color_at(tab, -145, -145))
+  expect -15 <= Int(tube.r) - Int(glass.r) < 0
+}

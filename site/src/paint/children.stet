@@ -7,7 +7,6 @@ import ../world/scene { Scene }
 import ./brush { Pen, disc, fill_path, stroke, trace_path }
 
 pub fn paint(pen: Pen, scene: Scene, posture: Posture) {
-  paint_lamplight(pen, posture)
   for figure in figures.of_class(scene, posture) {
     for mark in figure { paint_mark(pen, mark) }
   }
@@ -24,7 +23,7 @@ fn paint_mark(pen: Pen, mark: Mark) {
   }
 }
 
-fn paint_lamplight(pen: Pen, posture: Posture) {
+pub fn paint_lamplight(pen: Pen, posture: Posture) {
   (ceiling, floor) = (posture.place(point(0.0, -180.0)), posture.place(point(0.0, 0.0)))
   light = pen.create_linear_gradient(ceiling.x, ceiling.y, floor.x, floor.y)
   light.add_color_stop(0, "#22103f")

@@ -16,7 +16,8 @@ pub fn paint_tube(pen: Pen, first_link: Int, joints: [Point], is_loose: Bool) {
     if link.is_lit or is_loose {
       stroke_neon(pen, link.part.hue)
     } else {
-      stroke(pen, "hsl({link.part.hue} 45% 55% / 0.24)", 2.0)
+      // It's only a soft shadow, since a thin or a pale line would look like a scratch.
+      stroke(pen, "rgb(10 4 28 / 0.17)", 6.0)
     }
 
     from = to

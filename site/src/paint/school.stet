@@ -1,6 +1,7 @@
 // Paints what's left of the schoolhouse, and the piece that's being pulled out of it.
 import browser
 import math { tau }
+import ../world/blueprint { schoolhouse }
 import ../world/geometry { Point, divide, line }
 import ../world/posture { Posture }
 import ../world/scene { Scene, Target }
@@ -24,6 +25,8 @@ pub fn paint(pen: Pen, scene: Scene, posture: Posture) {
   fill_path(pen, backing.map(at => posture.place(at)), "rgb(27 12 52 / 0.93)")
   trace_path(pen, yard.map(at => posture.place(at)))
   stroke(pen, "#31205a", 8.0)
+  children.paint_lamplight(pen, posture)
+  paint_standing(pen, scene, posture, is_lit: false)
   children.paint(pen, scene, posture)
   paint_gaps(pen, scene, posture)
   paint_standing(pen, scene, posture)
@@ -41,11 +44,13 @@ fn paint_gaps(pen: Pen, scene: Scene, posture: Posture) {
   pen.restore()
 }
 
-fn paint_standing(pen: Pen, scene: Scene, posture: Posture) {
+// Paints either the lit or the blacked-out stretches of the tube that's still in place.
+fn paint_standing(pen: Pen, scene: Scene, posture: Posture, is_lit: Bool = true) {
   (tube, held) = (scene.fleet.tube, scene.held_piece())
   var from = 0
   for to in 0..=tube.standing.size {
-    if tube.is_standing(to) and not (held?.has(to) else false) { continue }
+    is_in_place = tube.is_standing(to) and not (held?.has(to) else false)
+    if is_in_place and schoolhouse.links[to].is_lit == is_lit { continue }
     if from < to { neon.paint_tube(pen, from, posture.joints(from, to), false) }
     from = to + 1
   }
