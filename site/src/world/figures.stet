@@ -109,12 +109,20 @@ fn head_marks(look: Look, excitement: F64) -> List<Mark> {
   marks
 }
 
+// A dark edge sets a desk apart from its neighbor, and from the children behind it.
 fn desk_marks() -> List<Mark> {
+  legs = line([(-11, -2), (-9, -26), (9, -26), (11, -2)])
+  (box, lid) = (line([(-11, -14), (-11, -27), (11, -27), (11, -14)]), line([(-13, -28), (13, -28)]))
   [
-    stroke(line([(-14, -1), (-12, -22), (12, -22), (14, -1)]), 2.5, "#8c7fae"),
-    patch(line([(-18, -19), (-18, -27), (18, -27), (18, -19)]), "#b5733c"),
-    patch(line([(-13, -27), (-13, -31), (2, -31), (2, -27)]), "#4b8fe0"),
-    disc(point(10.0, -30.5), 3.6, "#e03c4a"),
+    stroke(legs, 6.0, "#2a1226"),
+    stroke(box + [box[0]], 3.0, "#2a1226"),
+    stroke(lid, 7.0, "#2a1226"),
+    stroke(legs, 3.4, "#c98a4b"),
+    patch(box, "#b5733c"),
+    stroke(line([(-5, -18), (5, -18)]), 3.6, "#2a1226"),
+    stroke(lid, 4.0, "#e0b070"),
+    patch(line([(-11, -30), (-11, -34), (1, -34), (1, -30)]), "#4b8fe0"),
+    disc(point(7.0, -33.5), 3.6, "#e03c4a"),
   ]
 }
 

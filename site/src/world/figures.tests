@@ -10,6 +10,24 @@ test "seven children and four desks are drawn, each at its seat" {
   expect feet.all(at => -6.0 < at.y < -3.0)
 }
 
+test "there's clear floor between any two desks, at their seats or piled against a wall" {
+  var scene = Scene()
+  if each(false, true) {
+    stretch(edit scene, 60, point(0.0, 300.0))
+    expect scene.let_go() is not none
+  }
+
+  scene.advance(6000)
+  posture = scene.posture()
+  desks = of_class(scene, posture)[7..].map(desk => {
+    desk.flat_map(mark => mark.path.map(at => posture.along_floor(at)))
+  })
+
+  for i in 1..4 {
+    expect desks[i - 1].all(left => desks[i].all(right => right - left > 12.0))
+  }
+}
+
 fn links_of(part: Part) -> List<Int> {
   List
     .filled_by(schoolhouse.links.size, i => i)
