@@ -125,3 +125,14 @@ test "the blacked-out tube that crosses a window is only a shade darker than the
   (tube, glass) = (color_at(tab, -95, -145), color_at(tab, -145, -145))
   expect -15 <= Int(tube.r) - Int(glass.r) < 0
 }
+
+test "there's no wide gap round the I of DINER" {
+  tab = open_still_school()
+
+  // These columns go from the middle of the D to the N.
+  is_inked = List.filled_by(20, i => {
+    [-309, -305, -300, -295, -291].any(y => color_at(tab, 2 * i - 548, y).r > 200)
+  })
+
+  for i in 4..=is_inked.size { expect is_inked[i - 4..i].has(true) }
+}

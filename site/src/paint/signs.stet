@@ -4,15 +4,17 @@ import ./brush { Pen, scatter, stroke }
 
 pub data Sign { text: Text, height: F64, hue: Int, is_upright: Bool = false }
 
-const letter_width = 22.0
+const letter_gap = 1.5
 const letter_height = 36.0
 
 pub fn paint(pen: Pen, sign: Sign, seconds: F64) {
+  pen.font = "600 29px ui-rounded, 'Arial Rounded MT Bold', Arial, sans-serif"
+  widths = List.filled_by(sign.text.size, i => pen.measure_text(sign.text[i..i + 1]).width + letter_gap)
   letters = F64(sign.text.size)
   (width, height) = if sign.is_upright {
     (54.0, letters * letter_height + 22.0)
   } else {
-    (letters * letter_width + 30.0, 54.0)
+    (widths.sum() + 30.0, 54.0)
   }
 
   pen.begin_path()
@@ -21,19 +23,17 @@ pub fn paint(pen: Pen, sign: Sign, seconds: F64) {
   pen.fill()
   stroke(pen, "hsl({sign.hue} 85% 46%)", 2.5)
 
-  pen.font = "600 29px ui-rounded, 'Arial Rounded MT Bold', Arial, sans-serif"
   pen.text_align = :center
   pen.text_baseline = :middle
   for i in 0..sign.text.size {
-    along = F64(i) - (letters - 1.0) / 2.0
     (x, y) = if sign.is_upright {
-      (0.0, along * letter_height)
+      (0.0, (F64(i) - (letters - 1.0) / 2.0) * letter_height)
     } else {
-      (along * letter_width, 0.0)
+      (widths[..i].sum() + (widths[i] - widths.sum()) / 2.0, 0.0)
     }
 
     pen.fill_style = "hsl({sign.hue} 100% {if is_sputtering(sign, i, seconds) { 26 } else { 68 }}%)"
-    pen.fill_text(sign.text[i..i + 1], x, y + 2.0 - sign.height, max_width: letter_width)
+    pen.fill_text(sign.text[i..i + 1], x, y + 2.0 - sign.height)
   }
 }
 
