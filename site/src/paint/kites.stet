@@ -1,13 +1,12 @@
 // Paints the kites, and the strings that tie them to their knots.
 import browser
 import ../world/blueprint { schoolhouse }
-import ../world/geometry { Point, middle_of, mix, point }
+import ../world/geometry { Point, ease, middle_of, mix, point }
 import ../world/kite { Kite }
 import ../world/posture { Posture }
 import ../world/scene { Scene, Target }
 import ./brush { Pen, disc, fill_path, rgb, stroke, trace_path }
 import ./neon
-import ./sunrise
 
 const panels = 6
 
@@ -32,9 +31,9 @@ pub fn paint(pen: Pen, scene: Scene, posture: Posture, target: Target?) {
   }
 }
 
-// A string is pale at night, and dark against the sun.
+// A string is pale at night and in the cloud, and dark against the sun.
 fn string_color(height: F64) -> Text {
-  rgb(0xf0e8ff).toward(rgb(0x6b3488), sunrise.daylight(height)).css(opacity: 0.8)
+  rgb(0xf0e8ff).toward(rgb(0x6b3488), ease(height, 3300.0, 3700.0)).css(opacity: 0.8)
 }
 
 fn paint_string(pen: Pen, kite: Kite, knot: Point, end: Point, color: Str) {
