@@ -9,7 +9,8 @@ const letter_height = 36.0
 
 pub fn paint(pen: Pen, sign: Sign, seconds: F64) {
   pen.font = "600 29px ui-rounded, 'Arial Rounded MT Bold', Arial, sans-serif"
-  widths = List.filled_by(sign.text.size, i => pen.measure_text(sign.text[i..i + 1]).width + letter_gap)
+  widths =
+    List.filled_by(sign.text.size, i => pen.measure_text(sign.text[i..i + 1]).width + letter_gap)
   letters = F64(sign.text.size)
   (width, height) = if sign.is_upright {
     (54.0, letters * letter_height + 22.0)
