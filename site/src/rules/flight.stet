@@ -95,9 +95,28 @@ pub spec fn counts_the_mornings(before: Flight, after: Flight) -> Bool {
     and after.has_reached_top == (after.meters() == 400 or before.has_reached_top and not is_home)
 }
 
+// A step that moves or strains at all keeps up the least speed, or else ends right at an edge.
+pub spec fn makes_headway(before: Flight, after: Flight, above: Balance, ms: Int) -> Bool {
+  rise = after.altitude - before.altitude
+  (if rise > 0 {
+    rise >= 60 * ms or after.altitude == before.next_edge() or after.is_barred(above)
+  })
+    and (if rise < 0 {
+      -rise >= 40 * ms or after.altitude == 0 or after.layer() < before.layer()
+    })
+    and before.layer() * layer_depth - 1 <= after.altitude <= before.next_edge()
+    and (if after.strain_ms > before.strain_ms {
+      after.is_loose() or after.strain_ms == before.strain_ms + ms
+    })
+}
+
 pub fn Flight.advance(edit self, ms: StepMs, balance: Balance, above: Balance) {
   claim follows_the_balance(old self, self, balance, above, ms)
   claim counts_the_mornings(old self, self)
+  claim makes_headway(old self, self, above, ms)
+  claim if @layer() == old @layer() { identical(@weather(), old @weather()) }
+  claim if @layer() > old @layer() { identical(@weather(), old @weather_above()) }
+  claim if @layer() < old @layer() { identical(@weather_above(), old @weather()) }
 
   // A step ends as soon as it's over an edge, since `balance` doesn't hold there.
   highest = if above.is_light() { @next_edge() } else { @next_edge() - 1 }

@@ -16,7 +16,14 @@ pub type Layer = Int where 0 <= it <= top_layer
 pub type Morning = Int where it >= 1
 
 pub fn Weather.of(morning: Morning, layer: Layer) -> Weather {
+  claim (result == calm) == (layer == 0 or layer == 4)
+
   almanac((morning - 1) % 3 + 1, layer)
+}
+
+pub proof fn mornings_repeat(morning: Morning, later: Morning, layer: Layer) {
+  require later == morning + 3
+  claim Weather.of(later, layer) == Weather.of(morning, layer)
 }
 
 table almanac(morning: Int, layer: Int) -> Weather {

@@ -1,6 +1,7 @@
 // The whole toy as one value. It joins the rules to the shapes, and knows nothing of the browser.
 import ../rules/balance { Balance }
 import ../rules/classroom { Classroom, all_follow_the_floor }
+import ../rules/course { Course, a_step_runs_its_course, courses_add_up, runs_its_course }
 import ../rules/flight { Flight, Phase, counts_the_mornings, follows_the_balance }
 import ../rules/rocking { Rocking }
 import ../rules/tube { Piece, Tube }
@@ -24,6 +25,8 @@ data Twang { tug: Tug, wobble: Wobble = Wobble.plucked() }
 // A thing that can be taken hold of.
 pub type Target = link(Int) | kite(knot: Int)
 
+spec data Tally { count: Int }
+
 pub type Scene {
   pub sky: Sky = Sky {},
   pub readonly fleet: Fleet,
@@ -44,6 +47,9 @@ pub type Scene {
 
   rocking: Rocking = Rocking.resting_at(0),
   twangs: List<Twang> = [],
+
+  // How many edges it has crossed, and new mornings it has seen.
+  changes_of_air: ProofOnly<Tally> = proof_only(Tally { count: 0 }),
 }
   // The tube is always the whole of the blueprint's, and the balance is always that of the tube.
   claim @fleet.tube.standing.size == arms.size
@@ -64,7 +70,7 @@ pub type Scene {
     identical(@grip, old @grip)
   }
   // Only time moves the school and its class.
-  claim every method except [advance, step] {
+  claim every method except [advance, step, fly] {
     @flight == old @flight and @classroom == old @classroom
   }
 
@@ -168,6 +174,11 @@ pub fn Scene.forecast(self) -> Balance? { @forecast_in(@flight.weather()) }
 
 // While the school waits below an edge, the balance that it would have above if the hand let go.
 pub fn Scene.forecast_above(self) -> Balance? {
+  claim if @phase() == :waiting { result is not none and @flight.meters() % 80 == 79 }
+  claim if result is not none {
+    @phase() is :waiting | :stalled and not @balance_above.is_light()
+  }
+
   if not (@balance.is_light() and @flight.is_barred(@balance_above)) { return none }
   @forecast_in(@flight.weather_above()) else @balance_above
 }
@@ -209,6 +220,7 @@ pub fn Scene.let_go(edit self) -> Piece? {
 
   // The forecast always comes true.
   claim old @forecast() == if result is none { none } else { some(@balance) }
+  claim if old @forecast_above() is some(promised) { promised == @balance_above }
 
   held = try @grip
   (loose, posture) = (@held_piece(), @posture())
@@ -253,27 +265,77 @@ fn reweigh(
   rocking.tip_to(balance.tilt)
 }
 
-// No wobble has more than `ms` to go. That includes the rocking that a kite starts as it gets home.
+// No twang or kite has more than `ms` to wobble. Nor has the rocking that a kite will start as it
+// gets home.
 spec fn Scene.settles_within(self, ms: Int) -> Bool {
-  @rocking.wobble.ends_within(ms)
-    and (every twang in @twangs { twang.wobble.ends_within(ms) })
-    and every kite in @fleet.kites {
-      kite.wobble.ends_within(ms) and (kite.is_flying() or kite.is_home_within(ms - 3000))
-    }
+  (every twang in @twangs { twang.wobble.ends_within(ms) }) and every kite in @fleet.kites {
+    kite.wobble.ends_within(ms) and (kite.is_flying() or kite.is_home_within(ms - 3000))
+  }
 }
 
-// Left alone for three seconds, in frames of any length, the whole scene comes to rest. A kite
-// that's on its way home may add 700 ms. The page doesn't call this, which is here for its claim.
+// Every wobble is `ms` nearer to its end, except that a change of air rocks the school anew.
+spec fn settles_for(before: Scene, after: Scene, ms: Int) -> Bool {
+  changes = after.changes_of_air.count - before.changes_of_air.count
+  changes >= 0 and every left in 0..=3700 {
+    if before.settles_within(left) {
+      after.settles_within(max(left - ms, 0))
+        and if changes == 0 and before.rocking.wobble.ends_within(left) {
+          after.rocking.wobble.ends_within(max(left - ms, 0))
+        }
+    }
+  }
+}
+
+spec fn Scene.keeps_its_kites(self) -> Bool {
+  every kite in @fleet.kites { kite.is_flying() }
+}
+
+spec fn Scene.course(self) -> Course {
+  Course { flight: @flight, here: @balance, above: @balance_above }
+}
+
+// The last edge that it crosses may leave it rocking for three seconds.
+spec fn Scene.most_ms_to_rest(self) -> Int {
+  if @course().has_stopped() { return 3000 - @rocking.wobble.age_ms }
+  @course().most_ms_to_stop() + 3000
+}
+
+// Unless a kite is on its way home, time changes no kite, and the school goes one way toward rest.
+spec fn drifts_for(before: Scene, after: Scene, ms: Int) -> Bool {
+  if not before.keeps_its_kites() { return true }
+  after.keeps_its_kites()
+    and identical(after.fleet.tube, before.fleet.tube)
+    and runs_its_course(before.course(), after.course(), ms)
+    and after.most_ms_to_rest() <= max(before.most_ms_to_rest() - ms, 0)
+}
+
+// Left alone for three seconds, in frames of any length, every wobble is over. A kite that's on its
+// way home may add 700 ms. The page doesn't call this, which is here for its claims.
 fn Scene.after_frames(take self, frames: [u16]) -> Scene {
   spec needed = if every kite in (old @fleet).kites { kite.is_flying() } { 3000 } else { 3700 }
   claim if frames.sum(ms => Int(ms)) >= needed {
-    result.rocking.tilt() == result.balance.tilt
+    (result.rocking.tilt() == result.balance.tilt
+        or result.changes_of_air.count > old @changes_of_air.count)
       and result.twangs.is_empty()
       and every kite in result.fleet.kites { kite.is_flying() and kite.wobble.is_still() }
   }
 
+  // In any weather and with any kites, the school is at rest within 104 seconds.
+  claim if (old self).keeps_its_kites() and frames.sum(ms => Int(ms)) >= 104_000 {
+    result.course().has_stopped() and result.rocking.wobble.is_still()
+  }
+
+  // From then on, it keeps one height and one tilt.
+  claim if (old self).keeps_its_kites()
+      and (old self).course().has_stopped()
+      and (old @rocking).wobble.is_still() {
+    result.flight.altitude == old @flight.altitude and result.rocking.tilt() == old @balance.tilt
+  }
+
+  prove @settles_within(needed)
   for at, frame in frames {
-    invariant @settles_within(max(needed - frames[..at].sum(ms => Int(ms)), 0))
+    invariant settles_for(old self, self, frames[..at].sum(ms => Int(ms)))
+    invariant drifts_for(old self, self, frames[..at].sum(ms => Int(ms)))
 
     @advance(frame)
   }
@@ -284,17 +346,15 @@ fn Scene.after_frames(take self, frames: [u16]) -> Scene {
 pub fn Scene.advance(edit self, ms: Int) {
   require ms >= 0
   claim has_moved_on(old @fleet, @fleet, ms)
-  claim every left in 0..=3700 {
-    if (old self).settles_within(left) { @settles_within(max(left - ms, 0)) }
-  }
+  claim settles_for(old self, self, ms)
+  claim drifts_for(old self, self, ms)
 
   var done = 0
   while done < ms {
-    // Both claims hold of the time that has passed so far.
+    // The claims hold of the time that has passed so far.
     invariant 0 <= done <= ms and has_moved_on(old @fleet, @fleet, done)
-    invariant every left in 0..=3700 {
-      if (old self).settles_within(left) { @settles_within(max(left - done, 0)) }
-    }
+    invariant settles_for(old self, self, done)
+    invariant drifts_for(old self, self, done)
 
     step_ms = min(ms - done, max_step_ms)
     spec before = @fleet
@@ -308,9 +368,8 @@ pub fn Scene.advance(edit self, ms: Int) {
 
 fn Scene.step(edit self, ms: StepMs) {
   claim has_moved_on(old @fleet, @fleet, ms)
-  claim every left in 0..=3700 {
-    if (old self).settles_within(left) { @settles_within(max(left - ms, 0)) }
-  }
+  claim settles_for(old self, self, ms)
+  claim drifts_for(old self, self, ms)
 
   // The class slides by the tilt that's drawn, and not by the one that the school is swinging to.
   claim all_follow_the_floor(old @classroom, @classroom, @rocking, ms)
@@ -325,18 +384,16 @@ fn Scene.step(edit self, ms: StepMs) {
   )
   claim counts_the_mornings(old @flight, @flight)
 
+  // It never climbs to where it's too heavy to stay.
+  claim if @flight.altitude > old @flight.altitude { @balance.lift >= @balance.weight }
+
   kites_before = @fleet.kites.size
   @fleet.advance(ms)
   if @fleet.kites.size != kites_before {
     reweigh(@fleet.tube, @flight, edit @balance, edit @balance_above, edit @rocking)
   }
 
-  air_before = (@flight.morning, @flight.layer())
-  @flight.advance(ms, @balance, @balance_above)
-  if (@flight.morning, @flight.layer()) != air_before {
-    reweigh(@fleet.tube, @flight, edit @balance, edit @balance_above, edit @rocking)
-  }
-
+  @fly(ms)
   @sky.weather = @flight.weather()
   @rocking.advance(ms)
   @classroom.advance(ms, @rocking)
@@ -347,4 +404,28 @@ fn Scene.step(edit self, ms: StepMs) {
   @height = mix(@height, F64(@flight.altitude) / 1000.0, catching_up)
   @layer = mix(@layer, F64(@flight.layer()), catching_up)
   @looseness = mix(@looseness, F64(@flight.strain_ms) / F64(flight.tearing_ms), catching_up)
+}
+
+fn Scene.fly(edit self, ms: StepMs) {
+  claim follows_the_balance(old @flight, @flight, old @balance, old @balance_above, ms)
+  claim counts_the_mornings(old @flight, @flight)
+  claim runs_its_course((old self).course(), @course(), ms)
+
+  // Only a change of air rocks the school, and one that has stopped meets none.
+  claim if @changes_of_air.count == old @changes_of_air.count {
+    @rocking == old @rocking
+  } else {
+    @changes_of_air.count > old @changes_of_air.count and not (old self).course().has_stopped()
+  }
+
+  claim identical(@twangs, old @twangs) and identical(@classroom, old @classroom)
+
+  before = copy @flight
+  @flight.advance(ms, @balance, @balance_above)
+  if @flight.layer() != before.layer() or @flight.morning != before.morning {
+    @changes_of_air = proof_only(Tally { count: @changes_of_air.count + 1 })
+    reweigh(@fleet.tube, @flight, edit @balance, edit @balance_above, edit @rocking)
+  }
+
+  proof a_step_runs_its_course((old self).course(), @course(), ms)
 }
