@@ -54,10 +54,3 @@ pub proof fn a_step_runs_its_course(before: Course, after: Course, ms: Int) {
   require if after.flight.layer() < before.flight.layer() { after.above == before.here }
   claim runs_its_course(before, after, ms)
 }
-
-pub proof fn courses_add_up(first: Course, second: Course, third: Course, ms: Int, more_ms: Int) {
-  require ms >= 0 and more_ms >= 0
-  claim if runs_its_course(first, second, ms) and runs_its_course(second, third, more_ms) {
-    runs_its_course(first, third, ms + more_ms)
-  }
-}

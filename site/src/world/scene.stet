@@ -1,7 +1,7 @@
 // The whole toy as one value. It joins the rules to the shapes, and knows nothing of the browser.
 import ../rules/balance { Balance }
 import ../rules/classroom { Classroom, all_follow_the_floor }
-import ../rules/course { Course, a_step_runs_its_course, courses_add_up, runs_its_course }
+import ../rules/course { Course, a_step_runs_its_course, runs_its_course }
 import ../rules/flight { Flight, Phase, counts_the_mornings, follows_the_balance }
 import ../rules/rocking { Rocking }
 import ../rules/tube { Piece, Tube }
@@ -351,10 +351,11 @@ pub fn Scene.advance(edit self, ms: Int) {
 
   var done = 0
   while done < ms {
-    // The claims hold of the time that has passed so far.
+    // The kites have moved on by the time that has passed so far.
     invariant 0 <= done <= ms and has_moved_on(old @fleet, @fleet, done)
-    invariant settles_for(old self, self, done)
-    invariant drifts_for(old self, self, done)
+
+    // The wobbles and the school are that much nearer to rest.
+    invariant settles_for(old self, self, done) and drifts_for(old self, self, done)
 
     step_ms = min(ms - done, max_step_ms)
     spec before = @fleet
@@ -427,5 +428,6 @@ fn Scene.fly(edit self, ms: StepMs) {
     reweigh(@fleet.tube, @flight, edit @balance, edit @balance_above, edit @rocking)
   }
 
+  // The kites are the same on both sides of an edge, so the school goes on the way it was going.
   proof a_step_runs_its_course((old self).course(), @course(), ms)
 }
