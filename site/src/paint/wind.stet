@@ -22,7 +22,8 @@ pub fn paint(pen: Pen, sky: Sky, wind: Wind, band: Band) {
     across = mix(0.07, 1.0, (0.7549 * F64(i)).floor_mod(1.0))
     risen = (0.5698 * F64(i) * course + sky.seconds * look.speed).floor_mod(course)
     length = look.length * mix(0.6, 1.0, scatter(i, 81))
-    paint_stream(pen, point(across * edge, camera.bottom() - risen), length, look.sway)
+    head = point(across * edge, camera.bottom() - risen)
+    if band.top - length < head.y < band.bottom { paint_stream(pen, head, length, look.sway) }
   }
 }
 
