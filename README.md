@@ -12,8 +12,16 @@ It's written in Stet, whose pages are experimental. This one has only been tried
 
 - **Drag** any part of the tube, and **let go**. A longer stretch unravels more tube, and makes a larger kite. While you hold it, the gauges show what letting go would do.
 - **Click a kite** to reel it back in.
+- **Fly it again**, or F, sends back up whatever the last reeling took.
 - Reach **100% lift** with **no more than 3° of tilt**, and the school tears loose. In the air, a crooked school hangs where it is, and a heavy one floats back down.
 - On a keyboard, ← and → pinch a part, ↓ stretches it and ↑ flings it. Shift with ← or → chooses a kite, and Backspace reels it in. `?` lists the other keys.
+
+## Flying it again
+
+- The last reeling is one kite, or all that were flying when "Reel all in" was pressed. A reeling that takes no kite doesn't count.
+- It's on offer from when those kites are home until it's used or another reeling starts. It outlasts other flings and a new morning, and works at any height. With nothing on offer, the button is disabled and F does nothing.
+- Each kite has the piece, the knot and the shape that it had before. A piece that's being stretched is put back first.
+- **A kite stays home if any of its tube has been flung in another kite since.** The ticket doesn't cover this. A link can't be in two kites, and a smaller kite wouldn't be the same one. The rest of that reeling still fly, and if there are none, nothing is on offer.
 
 ## The weather
 
