@@ -3,10 +3,17 @@ import ../rules/tube { Piece, Tube }
 import ../rules/wobble { StepMs }
 import ./geometry { Point }
 import ./kite { Kite, Throw }
+import ./posture { Posture }
 import ./shapes { Shape }
 import ./sky { Perch, Sky }
 
-pub type Fleet { pub readonly tube: Tube, pub readonly kites: List<Kite> }
+pub type Fleet {
+  pub readonly tube: Tube,
+  pub readonly kites: List<Kite>,
+
+  // The kites that the last reeling took, as they flew. They're forgotten once they fly again.
+  pub readonly last_reeled: List<Kite> = [],
+}
   // The kites are made of exactly the pieces that the building is missing.
   claim @kites.size == @tube.flown.size
   claim every i in 0..@kites.size { @kites[i].piece == @tube.flown[i] }
@@ -23,15 +30,20 @@ pub fn Fleet.launch(edit self, piece: Piece, take throw: Throw, perch: Perch) ->
   claim result == old @tube.can_fling(piece)
   claim if result { @tube.flown == old @tube.flown + [piece] } else { identical(self, old self) }
 
+  shape = @rarest_shape()
+  @add(Kite { piece, shape, outline: shapes.fold(shape, piece.size()), perch, throw })
+}
+
+fn Fleet.add(edit self, take new: Kite) -> Bool {
+  require new.is_flying()
+
   // The new knot is still standing, so it can't be another kite's.
   prove every kite in @kites {
     kite.piece.has(kite.piece.knot) and not @tube.is_standing(kite.piece.knot)
   }
 
-  shape = @rarest_shape()
-  outline = shapes.fold(shape, piece.size())
-  if not @tube.fling(piece) { return false }
-  @kites.push(Kite { piece, shape, outline, perch, throw })
+  if not @tube.fling(new.piece) { return false }
+  @kites.push(new)
   true
 }
 
@@ -50,7 +62,7 @@ fn Fleet.rarest_shape(self) -> Shape {
   Shape.all.min_by(shape => @kites.count(kite => kite.shape == shape)) else :diamond
 }
 
-// The kite that's tied at `knot` sets off home, unless it already has, and nothing else changes.
+// The kite that's tied at `knot` sets off home, unless it already has, and no other kite changes.
 pub spec fn is_reeled_at(before: Fleet, after: Fleet, knot: Int) -> Bool {
   after.tube == before.tube and every i, kite in before.kites {
     if kite.piece.knot == knot and kite.is_flying() {
@@ -66,7 +78,36 @@ pub fn Fleet.reel(edit self, knot: Int) {
   claim is_reeled_at(old self, self, knot)
 
   index = @kites.find_where(kite => kite.piece.knot == knot) else return
-  if @kites[index].is_flying() { @kites[index].reeled_ms = 0 }
+  if not @kites[index].is_flying() { return }
+  @last_reeled = [@kites[index]]
+  @kites[index].reeled_ms = 0
+}
+
+pub fn Fleet.reel_all(edit self) {
+  flying = @kites.filter(kite => kite.is_flying())
+  if flying.is_empty() { return }
+  @last_reeled = flying
+  for edit kite in @kites {
+    if kite.is_flying() { kite.reeled_ms = 0 }
+  }
+}
+
+// A kite can fly again only while all of its tube is in the building. So it has to be home, and
+// none of that tube can have been flung since.
+pub fn Fleet.on_offer(self) -> List<Kite> {
+  @last_reeled.filter(kite => @tube.can_fling(kite.piece))
+}
+
+// Sends up the kites that are on offer, from a building that stands in this posture.
+pub fn Fleet.fly_again(edit self, posture: Posture, sky: Sky) {
+  offer = @on_offer()
+  if offer.is_empty() { return }
+  @last_reeled = []
+  for kite in offer {
+    // Another kite may have taken its old perch.
+    perch = perch_among(@kites, sky, kite.throw.aim, kite.piece)
+    if not @add(kite.thrown_again(posture, perch)) { panic("the kites of a reeling share no tube") }
+  }
 }
 
 // After `ms`, the kites that were due home have gone, every other is still out, and none is new.

@@ -3,6 +3,7 @@ import ../rules/tube { Piece }
 import ../rules/wobble { StepMs, Wobble }
 import ./blueprint { arms }
 import ./geometry { Point, ease, encloses, point, polar }
+import ./posture { Posture }
 import ./shapes { Shape }
 import ./sky { Perch, Sky }
 
@@ -27,6 +28,14 @@ pub data Kite {
   throw: Throw,
   wobble: Wobble = Wobble.plucked(),
   reeled_ms: ReeledMs? = none,
+}
+
+// The same kite, setting off from its place in the building with the recoil that it first had.
+pub fn Kite.thrown_again(self, posture: Posture, perch: Perch) -> Kite {
+  hand = posture.joint(@piece.knot)
+  joints = posture.joints(@piece.from, @piece.to).map(joint => joint - hand)
+  throw = Throw { hand, recoil: @throw.recoil, joints, aim: @throw.aim }
+  Kite { piece: @piece, shape: @shape, outline: @outline, perch, throw }
 }
 
 pub fn Kite.advance(edit self, ms: StepMs) {

@@ -62,11 +62,11 @@ pub type Scene {
   // A hand can only hold tube that's still in the building.
   claim if @grip is some(held) { @fleet.tube.is_standing(held.knot) }
   // Pinching, pulling and putting back make no kite, and disturb none.
-  claim every method except [let_go, launch, reel, reel_all, fit_to, advance, step] {
+  claim every method except [let_go, launch, reel, reel_all, fly_again, fit_to, advance, step] {
     identical(@fleet, old @fleet)
   }
-  // Neither time nor another kite moves the hand.
-  claim every method except [pinch, pinch_part, pull_to, drop_grip, let_go] {
+  // Neither time nor reeling moves the hand.
+  claim every method except [pinch, pinch_part, pull_to, drop_grip, let_go, fly_again] {
     identical(@grip, old @grip)
   }
   // Only time moves the school and its class.
@@ -250,7 +250,23 @@ pub fn Scene.reel(edit self, knot: Int) {
 pub fn Scene.reel_all(edit self) {
   claim @fleet.tube == old @fleet.tube and every kite in @fleet.kites { not kite.is_flying() }
 
-  for piece in copy @fleet.tube.flown { @reel(piece.knot) }
+  @fleet.reel_all()
+}
+
+pub fn Scene.can_fly_again(self) -> Bool { not @fleet.on_offer().is_empty() }
+
+pub fn Scene.fly_again(edit self) {
+  offer = @fleet.on_offer()
+  if offer.is_empty() { return }
+  @drop_grip()
+  @fleet.fly_again(@posture(), @sky)
+  reweigh(@fleet.tube, @flight, edit @balance, edit @balance_above, edit @rocking)
+
+  // The building twangs as it did when a hand let each kite go.
+  for kite in offer {
+    held = Grip { knot: kite.piece.knot, start: Point {}, hand: -kite.throw.recoil }
+    @twangs.push(Twang { tug: held.tug() })
+  }
 }
 
 fn reweigh(

@@ -91,7 +91,16 @@ test "pinching part by part, as the keys do, can fling the whole tube" {
   expect scene.fleet.tube.links_standing() == 0
 }
 
-type Move = pinch(u16) | pull(i16, i16) | fling(u16, i16, i16) | let_go | drop | reel(u8) | wait(u8)
+type Move =
+  | pinch(u16)
+  | pull(i16, i16)
+  | fling(u16, i16, i16)
+  | let_go
+  | drop
+  | reel(u8)
+  | reel_all
+  | fly_again
+  | wait(u8)
 
 fn play(edit scene: Scene, move: Move) {
   match move {
@@ -105,6 +114,8 @@ fn play(edit scene: Scene, move: Move) {
     :reel(index) if not scene.fleet.kites.is_empty() =>
       scene.reel(scene.fleet.kites[Int(index) % scene.fleet.kites.size].piece.knot)
     :reel(_) => {}
+    :reel_all => scene.reel_all()
+    :fly_again => scene.fly_again()
     :wait(time) => scene.advance(Int(time) * 5)
   }
 }
