@@ -65,7 +65,7 @@ dialog.help p { color: #e6dcff; }
   justify-content: space-between;
   align-items: center;
   gap: 0.6rem 1rem;
-  width: 52rem;
+  width: 59rem;
   max-width: 100%;
   padding: 0.6rem 0.75rem 0.6rem 1.25rem;
   border: 1px solid rgb(190 160 255 / 0.22);
@@ -103,7 +103,7 @@ dialog.help p { color: #e6dcff; }
 
 @media (max-width: 900px) {
   .notices p { font-size: 1rem; }
-  .panel { column-gap: 0; width: min(100%, 26rem); padding-inline: 1rem; }
+  .panel { column-gap: 0; width: min(100%, 28rem); padding-inline: 1rem; }
   .gauges, .gauge { width: 100%; }
   .gauges { gap: 0.8rem; }
   .outlook { font-size: 0.75rem; }
@@ -128,10 +128,15 @@ dialog.help p { color: #e6dcff; }
   .layer { flex-direction: row; justify-content: center; }
 }
 
-/* Another row would cover the school here, so only a screen reader gets the button's caption. */
-@media (max-height: 520px) and (max-width: 660px), (max-width: 350px) {
+/* Another row would cover the school here, so only a screen reader gets the buttons' captions. */
+@media (max-height: 520px) and (max-width: 700px), (max-width: 370px) {
   .panel { column-gap: 0.5rem; padding-inline: 0.75rem 0.25rem; }
   .controls .caption { position: absolute; width: 1px; height: 1px; overflow: hidden; clip-path: inset(50%); }
+}
+
+/* Here there's room for one caption, but not for two. */
+@media (max-width: 470px), (max-height: 680px) and (max-width: 780px), (min-width: 901px) and (max-width: 960px) {
+  .again .caption { position: absolute; width: 1px; height: 1px; overflow: hidden; clip-path: inset(50%); }
 }
 
 @media (max-height: 680px) and (max-width: 660px) {
@@ -148,6 +153,10 @@ dialog.help p { color: #e6dcff; }
   .gauge { row-gap: 0.2rem; }
   .track { height: 0.35rem; }
   .controls button { height: 1.5rem; min-height: 0; padding-block: 0; }
+}
+
+@media (max-height: 480px) and (max-width: 600px) {
+  .controls button { width: 1.5rem; min-width: 0; padding-inline: 0; }
 }
 
 @media (max-height: 480px) and (max-width: 567px) {

@@ -101,6 +101,15 @@ view Controls() {
       <Icon name={icons.rotate_ccw}/><span class="caption">"Reel all in"</span>
     </button>
     <button
+      class="ghost again"
+      data-tip="Fly it again"
+      data-tip-keys="F"
+      disabled={not play.scene.can_fly_again()}
+      on.click={play.fly_again()}
+    >
+      <Icon name={icons.send}/><span class="caption">"Fly it again"</span>
+    </button>
+    <button
       class="ghost icon"
       aria-label={@sound_label}
       data-tip={@sound_label}

@@ -104,6 +104,13 @@ test "in any window, all of the dashboard is in view, and its panel is below the
   expect_fit(tab, [320, 400, 568, 667, 900, 901], [320, 400, 520, 521, 700])
 }
 
+test "the dashboard fits on both sides of each width at which the buttons change" {
+  set_time_limit(120s)
+  tab = open_school()
+  fling(tab, -356, -100, 300)
+  expect_fit(tab, [370, 371, 470, 471, 600, 601, 700, 701, 780, 781, 960, 961], [320, 521, 681])
+}
+
 fn outlook(tab: BrowserTab) -> Text { tab.texts(css(".morning, .layer dd")).join(", ") }
 
 fn take_off(tab: BrowserTab) {

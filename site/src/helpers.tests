@@ -70,6 +70,7 @@ pub fn take_turn(tab: BrowserTab, turn: Turn) {
       tab.press("backspace")
     }
     :reel_all => tab.press("r")
+    :fly_again => tab.press("f")
   }
 }
 

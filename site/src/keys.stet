@@ -13,6 +13,7 @@ type Action =
   | next_kite
   | reel
   | reel_all
+  | fly_again
   | help
 
 const commands = [
@@ -25,6 +26,7 @@ const commands = [
   Command { id: Action.next_kite, label: "Choose a kite tied to the right", keys: "shift+right" },
   Command { id: Action.reel, label: "Reel in that kite, or the newest", keys: "backspace" },
   Command { id: Action.reel_all, label: "Reel in every kite", keys: "r" },
+  Command { id: Action.fly_again, label: "Fly it again", keys: "f" },
   Command { id: Action.help, label: "Show this help", keys: "?" },
 ]
 
@@ -43,6 +45,7 @@ pub fn press(event: KeyEvent) {
     :next_kite => play.choose_next_kite(1)
     :reel => play.reel_by_key()
     :reel_all => play.reel_all()
+    :fly_again => play.fly_again()
     :help => open_help()
   }
 }
@@ -60,6 +63,11 @@ pub view Help() {
       <p>
         "Drag any part of the tube and let go. The further you stretch it, the larger the kite. "
         "Click or tap a kite to reel it back in."
+      </p>
+      <p>
+        "Once it's home, “Fly it again” sends the same kite back up, or all that “Reel all in” took. "
+        "Only the last reeling is remembered, and a kite stays home if you've flung any of its tube "
+        "since."
       </p>
       <p>
         "Each kite lifts at its knot, so one that's tied far out tips the school most. "

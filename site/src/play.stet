@@ -166,6 +166,15 @@ pub fn reel_all() {
   @scene.reel_all()
 }
 
+pub fn fly_again() {
+  if not @scene.can_fly_again() { return }
+
+  // A whole fleet gets one twang, since one for each kite would be far too loud.
+  sound.twang(@scene.fleet.on_offer().sum(kite => kite.piece.size()))
+  drop_grip()
+  @scene.fly_again()
+}
+
 // A button that's let go in another window is never reported.
 task drop_grip_on_blur {
   loop {

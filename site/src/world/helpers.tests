@@ -16,7 +16,7 @@ pub fn is_inside(at: Point, outline: [Point]) -> Bool {
 }
 
 // What a player does by the keys. A fling has so many presses of the down arrow.
-pub type Turn = fling(Part, presses: Int) | reel(Part) | reel_all
+pub type Turn = fling(Part, presses: Int) | reel(Part) | reel_all | fly_again
 
 pub const takeoff: List<Turn> = [
   :fling(:left_fence, 5), :fling(:right_fence, 5), :fling(:clock, 5), :fling(:door, 5),
@@ -52,5 +52,6 @@ pub fn take_turn(edit scene: Scene, turn: Turn) {
       scene.reel(tied?.knot else panic("that part has no kite"))
     }
     :reel_all => scene.reel_all()
+    :fly_again => scene.fly_again()
   }
 }

@@ -1,0 +1,119 @@
+// "Fly it again", as it's played on the page.
+import test_tabs { BrowserTab, css, wait }
+import ./helpers { fly, has_kites, open_school, stretch, stretch_by_keys, take_turn }
+import ./world/helpers as world_helpers { Turn }
+
+with test_tabs
+
+const again = "Fly it again"
+
+// The lift, the tilt, the height, and the tube that's flying.
+fn readings(tab: BrowserTab) -> Text {
+  tab.texts(css(".reading, .altitude, .ledger dd:last-child")).join(", ")
+}
+
+const nothing_flies = "0%, 0°, 0 m, 0.0 m"
+const left_fence_flies = "21%, 18° right, 0 m, 22.0 m"
+
+fn left_fence_reeled_home() -> BrowserTab {
+  tab = open_school()
+  take_turn(tab, :fling(:left_fence, 5))
+  take_turn(tab, :reel(:left_fence))
+  wait(1s)
+  tab
+}
+
+test "nothing is on offer before a reeling" {
+  set_time_limit(120s)
+  tab = open_school()
+  tab.press("f")
+  expect tab.is_disabled(again) and readings(tab) == nothing_flies
+  take_turn(tab, :fling(:left_fence, 5))
+  tab.press("f")
+  expect tab.is_disabled(again) and readings(tab) == left_fence_flies
+
+  // So F doesn't put a stretch back either.
+  stretch_by_keys(tab, :tree, 2)
+  tab.press("f")
+  expect tab.is_visible("Let go to fling the tree!")
+}
+
+test "the button flies a kite again once it's home, and an empty reeling doesn't count" {
+  set_time_limit(120s)
+  tab = open_school()
+  take_turn(tab, :fling(:left_fence, 5))
+  expect readings(tab) == left_fence_flies
+  take_turn(tab, :reel(:left_fence))
+  wait(300ms)
+  expect tab.is_disabled(again)
+  tab.press("f")
+  wait(2s)
+  expect readings(tab) == nothing_flies and not tab.is_disabled(again)
+  tab.press("r")
+  tab.click(again)
+  wait(1s)
+  expect readings(tab) == left_fence_flies and tab.is_disabled(again)
+
+  // The keys still work, though the button that had the focus is disabled.
+  tab.press("backspace")
+  wait(1s)
+  expect readings(tab) == nothing_flies and not tab.is_disabled(again)
+}
+
+test "only the last reeling flies again, and only once" {
+  set_time_limit(120s)
+  tab = open_school()
+  for turn in [Turn.fling(:left_fence, 5), :fling(:tree, 2), :reel(:left_fence), :reel(:tree)] {
+    take_turn(tab, turn)
+  }
+
+  wait(1s)
+  fly(tab, [:fly_again, :fly_again])
+  expect has_kites(tab, "1 kite") and readings(tab) == "8%, 10° left, 0 m, 8.8 m"
+}
+
+test "another fling doesn't forget the reeling" {
+  set_time_limit(120s)
+  tab = left_fence_reeled_home()
+  fly(tab, [:fling(:right_fence, 5), :fly_again])
+  expect has_kites(tab, "2 kites") and readings(tab) == "47%, 3° right, 0 m, 44.0 m"
+}
+
+test "a fling of the kite's own tube takes it off offer" {
+  set_time_limit(120s)
+  tab = left_fence_reeled_home()
+  take_turn(tab, :fling(:left_fence, 1))
+  tab.press("f")
+  expect tab.is_disabled(again) and tab.texts(css(".ledger dd")) == ["173.0 m", "4.4 m"]
+}
+
+test "a piece that the keys or the mouse are stretching springs back, and makes no kite" {
+  set_time_limit(120s)
+  is_by_mouse = each(false, true)
+  tab = left_fence_reeled_home()
+  wait(3s)
+  if is_by_mouse { stretch(tab, 334, -104, 110) } else { stretch_by_keys(tab, :tree, 2) }
+  expect tab.is_visible("Let go to fling the tree!")
+  tab.press("f")
+  expect tab.count(css(".forecast")) == 0 and readings(tab) == left_fence_flies
+
+  // The keys are free at once, and the hand has nothing to let go of.
+  tab.press("right")
+  expect tab.has_text(css(".advice"), "Now stretch")
+  if is_by_mouse { tab.pointer_up() } else { tab.press("up") }
+  expect has_kites(tab, "1 kite") and readings(tab) == left_fence_flies
+}
+
+test "a kite that the keys chose and reeled isn't still chosen when it flies again" {
+  set_time_limit(120s)
+  tab = left_fence_reeled_home()
+  tab.press("f")
+  expect tab.has_text(css(".advice"), "Whee, it's crooked!")
+}
+
+test "the help explains the button and lists its key" {
+  tab = open_school()
+  tab.click("Help")
+  expect tab.has_text(css("dialog"), "“Fly it again” sends the same kite back up")
+  expect tab.texts(css("dialog dt")).has(again) and tab.texts(css("dialog kbd")).has("F")
+}
