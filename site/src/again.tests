@@ -1,7 +1,7 @@
 // "Fly it again", as it's played on the page.
 import test_tabs { BrowserTab, css, wait }
-import ./helpers { fly, has_kites, open_school, stretch, stretch_by_keys, take_turn }
-import ./world/helpers as world_helpers { Turn }
+import ./helpers { fly, has_kites, open_school, stretch, stretch_by_keys, take_turn, wait_for_stop }
+import ./world/helpers as world_helpers { Turn, takeoff }
 
 with test_tabs
 
@@ -116,4 +116,39 @@ test "the help explains the button and lists its key" {
   tab.click("Help")
   expect tab.has_text(css("dialog"), "“Fly it again” sends the same kite back up")
   expect tab.texts(css("dialog dt")).has(again) and tab.texts(css("dialog kbd")).has("F")
+}
+
+// A small window is quicker to paint.
+fn taken_off() -> BrowserTab {
+  tab = open_school()
+  tab.resize(320, 320)
+  for turn in takeoff { take_turn(tab, turn) }
+  wait_for_stop(tab)
+  tab
+}
+
+test "a fleet that floated down after a stray R flies back to the same height" {
+  set_time_limit(240s)
+  tab = taken_off()
+  expect readings(tab) == "142%, 11° right, 80 m, 88.0 m"
+  fly(tab, [:reel_all])
+  expect readings(tab) == nothing_flies
+  fly(tab, [:fly_again])
+  expect has_kites(tab, "4 kites") and readings(tab) == "142%, 11° right, 80 m, 88.0 m"
+}
+
+test "kites fly again in the weather that the school is in now, even on the next morning" {
+  set_time_limit(240s)
+  tab = taken_off()
+  fly(tab, [:fling(:tree, 2), :fling(:word, 5), :fling(:left_window, 5)])
+  expect tab.texts(css(".altitude")) == ["240 m"]
+  fly(tab, [:reel(:tree)])
+  expect readings(tab) == "276%, 10° right, 320 m, 132.0 m"
+  fly(tab, [:fly_again])
+  expect readings(tab) == "325%, 1° left, 400 m, 140.8 m"
+
+  fly(tab, [:reel_all])
+  expect readings(tab) == nothing_flies and tab.is_visible("Morning 2")
+  fly(tab, [:fly_again])
+  expect has_kites(tab, "7 kites") and readings(tab) == "447%, 18° left, 80 m, 140.8 m"
 }

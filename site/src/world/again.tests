@@ -44,6 +44,16 @@ test "a kite that's already on its way home is no part of a later reeling" {
   expect parts_flying(scene) == [:left_fence, :tree]
 }
 
+test "a fleet flies again in its old shapes, which aren't those that new kites would get" {
+  var scene = after([:fling(:tree, 1)] + takeoff + [:reel(:tree)])
+  before = scene.fleet.kites.map(kite => (kite.piece, kite.shape))
+  expect before.map(((_, shape)) => shape) == [:swallow, :star, :fish, :butterfly]
+  scene.reel_all()
+  scene.advance(20_000)
+  scene.fly_again()
+  expect scene.fleet.kites.map(kite => (kite.piece, kite.shape)) == before
+}
+
 test "a kite whose tube has been flung since stays home, and the rest of its reeling fly" {
   var scene = after(takeoff + [:reel_all, :fling(:clock, 1)])
   scene.fly_again()
@@ -96,6 +106,24 @@ test "a kite keeps clear of one that has perched by its old place" {
   expect newcomer.distance_to(old_place) < 60.0
   scene.fly_again()
   expect scene.sky.place(scene.fleet.kites[1].perch).distance_to(newcomer) > 110.0
+}
+
+test "the whole tube, flung in scraps, flies again" {
+  var scene = Scene()
+  for link in 0..schoolhouse.links.size by 20 { fling_scrap(edit scene, link) }
+  for link in 0..schoolhouse.links.size { fling_scrap(edit scene, link) }
+  (pieces, balance) = (copy scene.fleet.tube.flown, copy scene.balance)
+  expect pieces.size == 169 and scene.fleet.tube.links_standing() == 0
+  scene.reel_all()
+  scene.advance(700)
+  scene.fly_again()
+  expect scene.fleet.tube.flown == pieces and scene.balance == balance
+}
+
+fn fling_scrap(edit scene: Scene, link: Int) {
+  scene.pinch(link, point(0.0, 0.0))
+  scene.pull_to(point(0.0, 24.0))
+  _ = scene.let_go()
 }
 
 // A plain model, from the ticket's words. It keeps the time at which each reeled kite is due home.
