@@ -8,6 +8,8 @@ pub fn Piece.size(self) -> Int { @to - @from }
 
 pub fn Piece.has(self, link: Int) -> Bool { @from <= link < @to }
 
+pub spec fn Piece.overlaps(self, other: Piece) -> Bool { @from < other.to and other.from < @to }
+
 pub type Tube { pub readonly standing: List<Bool>, pub readonly flown: List<Piece> }
   claim every piece in @flown { piece.to <= @standing.size }
   // Each link is in exactly one place, which is the building or a single kite.
@@ -58,6 +60,30 @@ pub fn Tube.can_fling(self, piece: Piece) -> Bool {
   claim result == every link in piece.from..piece.to { @is_standing(link) }
 
   piece.to <= @standing.size and @standing[piece.from..piece.to].all(stands => stands)
+}
+
+pub proof fn only_a_kite_blocks_a_fling(tube: Tube, piece: Piece) {
+  require piece.to <= tube.standing.size
+  claim tube.can_fling(piece) == every out in tube.flown { not out.overlaps(piece) }
+
+  prove every out in tube.flown {
+    if out.overlaps(piece) {
+      not tube.is_standing(max(out.from, piece.from)) and not tube.can_fling(piece)
+    }
+  }
+}
+
+pub proof fn kites_share_no_tube(tube: Tube) {
+  claim every i, piece in tube.flown {
+    every j in 0..i { not tube.flown[j].overlaps(piece) }
+  }
+
+  prove every i, piece in tube.flown {
+    every j in 0..i {
+      spec link = max(piece.from, tube.flown[j].from)
+      tube.flown.count(out => out.has(link)) >= Int(piece.has(link)) + Int(tube.flown[j].has(link))
+    }
+  }
 }
 
 // Takes a piece out of the building. Returns false if some of it is already flying.

@@ -1,5 +1,5 @@
 // The tube, together with a kite for each piece that's out of it.
-import ../rules/tube { Piece, Tube }
+import ../rules/tube { Piece, Tube, kites_share_no_tube, only_a_kite_blocks_a_fling }
 import ../rules/wobble { StepMs }
 import ./geometry { Point }
 import ./kite { Kite, Throw }
@@ -22,6 +22,15 @@ pub type Fleet {
     every j in 0..i { @kites[j].piece.knot != kite.piece.knot }
   }
   claim every kite in @kites { not kite.is_home() }
+  // The kites of one reeling fit in the tube together, so none of them keeps another home.
+  claim every kite in @last_reeled { kite.piece.to <= @tube.standing.size }
+  claim are_apart(@last_reeled)
+
+spec fn are_apart(kites: [Kite]) -> Bool {
+  every i, kite in kites {
+    every j in 0..i { not kites[j].piece.overlaps(kite.piece) }
+  }
+}
 
 pub fn Fleet.new(links: Size) -> Fleet { Fleet { tube: Tube(links), kites: [] } }
 
@@ -36,6 +45,9 @@ pub fn Fleet.launch(edit self, piece: Piece, take throw: Throw, perch: Perch) ->
 
 fn Fleet.add(edit self, take new: Kite) -> Bool {
   require new.is_flying()
+  claim result == old @tube.can_fling(new.piece)
+  claim if result { identical(@kites, old @kites + [new]) } else { identical(self, old self) }
+  claim identical(@last_reeled, old @last_reeled)
 
   // The new knot is still standing, so it can't be another kite's.
   prove every kite in @kites {
@@ -73,9 +85,19 @@ pub spec fn is_reeled_at(before: Fleet, after: Fleet, knot: Int) -> Bool {
   }
 }
 
+// A reeling is remembered in place of the last, unless it takes no kite.
+pub spec fn remembers(before: Fleet, after: Fleet, taken: [Kite]) -> Bool {
+  identical(after.last_reeled, if taken.is_empty() { before.last_reeled } else { taken })
+}
+
 // Starts the kite that's tied at `knot` on its way home. It goes on pulling until it gets there.
 pub fn Fleet.reel(edit self, knot: Int) {
   claim is_reeled_at(old self, self, knot)
+  claim remembers(
+    old self,
+    self,
+    (old @kites).filter(kite => kite.piece.knot == knot and kite.is_flying()),
+  )
 
   index = @kites.find_where(kite => kite.piece.knot == knot) else return
   if not @kites[index].is_flying() { return }
@@ -83,7 +105,18 @@ pub fn Fleet.reel(edit self, knot: Int) {
   @kites[index].reeled_ms = 0
 }
 
+// Every kite sets off home, unless it already has.
+pub spec fn is_all_reeled(before: Fleet, after: Fleet) -> Bool {
+  after.tube == before.tube and every i, kite in before.kites {
+    identical(after.kites[i], if kite.is_flying() { Kite { ..kite, reeled_ms: 0 } } else { kite })
+  }
+}
+
 pub fn Fleet.reel_all(edit self) {
+  claim is_all_reeled(old self, self)
+  claim remembers(old self, self, (old @kites).filter(kite => kite.is_flying()))
+
+  proof kites_share_no_tube(@tube)
   flying = @kites.filter(kite => kite.is_flying())
   if flying.is_empty() { return }
   @last_reeled = flying
@@ -92,21 +125,53 @@ pub fn Fleet.reel_all(edit self) {
   }
 }
 
+spec fn Fleet.flies_any_of(self, piece: Piece) -> Bool {
+  any out in @tube.flown { out.overlaps(piece) }
+}
+
 // A kite can fly again only while all of its tube is in the building. So it has to be home, and
 // none of that tube can have been flung since.
 pub fn Fleet.on_offer(self) -> List<Kite> {
+  claim identical(result, @last_reeled.filter(kite => not @flies_any_of(kite.piece)))
+
+  prove every kite in @last_reeled {
+    @tube.can_fling(kite.piece) == not @flies_any_of(kite.piece)
+  } by {
+    only_a_kite_blocks_a_fling(@tube, kite.piece)
+  }
+
   @last_reeled.filter(kite => @tube.can_fling(kite.piece))
+}
+
+// The kites that were on offer are flying as they did before, and no other is new or disturbed.
+pub spec fn has_flown_again(before: Fleet, after: Fleet) -> Bool {
+  offer = before.on_offer()
+  if offer.is_empty() { return identical(after, before) }
+  after.last_reeled.is_empty()
+    and after.kites.size == before.kites.size + offer.size
+    and (every i, kite in before.kites { identical(after.kites[i], kite) })
+    and every i, kite in offer { after.kites[before.kites.size + i].is_new_flight_of(kite) }
 }
 
 // Sends up the kites that are on offer, from a building that stands in this posture.
 pub fn Fleet.fly_again(edit self, posture: Posture, sky: Sky) {
+  claim has_flown_again(old self, self)
+
   offer = @on_offer()
   if offer.is_empty() { return }
   @last_reeled = []
-  for kite in offer {
+  prove are_apart(offer)
+  for done, kite in offer {
+    invariant @last_reeled.is_empty() and @kites.size == old @kites.size + done
+    invariant every i, other in old @kites { identical(@kites[i], other) }
+    invariant every i in 0..done { @kites[old @kites.size + i].is_new_flight_of(offer[i]) }
+
+    // Every kite that's still to go has all of its tube, so none is refused.
+    invariant every i in done..offer.size { @tube.can_fling(offer[i].piece) }
+
     // Another kite may have taken its old perch.
     perch = perch_among(@kites, sky, kite.throw.aim, kite.piece)
-    if not @add(kite.thrown_again(posture, perch)) { panic("the kites of a reeling share no tube") }
+    _ = @add(kite.thrown_again(posture, perch))
   }
 }
 

@@ -63,6 +63,15 @@ pub spec fn Kite.is_later(self, before: Kite, ms: Int) -> Bool {
     }
 }
 
+// This has the tube, the knot and the shape of `before`, and has only just been flung.
+pub spec fn Kite.is_new_flight_of(self, before: Kite) -> Bool {
+  @piece == before.piece
+    and @shape == before.shape
+    and identical(@outline, before.outline)
+    and @is_flying()
+    and @wobble.age_ms == 0
+}
+
 // How much of the way back to the building it has come, from 0 to 1.
 pub fn Kite.homecoming(self) -> F64 { ease(F64(@reeled_ms else 0), 0.0, F64(reeling_ms)) }
 

@@ -9,7 +9,10 @@ import ../rules/weather as weathers { Weather }
 import ../rules/wobble { StepMs, Wobble, max_step_ms }
 import ./blueprint { Part, arms, schoolhouse }
 import ./camera { Camera }
-import ./fleet { Fleet, has_moved_on, is_reeled_at, perch_among, time_adds_up }
+import ./fleet {
+  Fleet, has_flown_again, has_moved_on, is_all_reeled, is_reeled_at, perch_among, remembers,
+  time_adds_up,
+}
 import ./geometry { Point, middle_of, mix, point }
 import ./grip { Grip }
 import ./kite { Kite, Throw }
@@ -64,6 +67,10 @@ pub type Scene {
   // Pinching, pulling and putting back make no kite, and disturb none.
   claim every method except [let_go, launch, reel, reel_all, fly_again, fit_to, advance, step] {
     identical(@fleet, old @fleet)
+  }
+  // The last reeling outlasts any fling, any wait and a new morning.
+  claim every method except [reel, reel_all, fly_again] {
+    identical(@fleet.last_reeled, old @fleet.last_reeled)
   }
   // Neither time nor reeling moves the hand.
   claim every method except [pinch, pinch_part, pull_to, drop_grip, let_go, fly_again] {
@@ -243,12 +250,19 @@ fn Scene.launch(edit self, held: Grip, piece: Piece, posture: Posture) {
 
 pub fn Scene.reel(edit self, knot: Int) {
   claim is_reeled_at(old @fleet, @fleet, knot)
+  claim remembers(
+    old @fleet,
+    @fleet,
+    (old @fleet).kites.filter(kite => kite.piece.knot == knot and kite.is_flying()),
+  )
 
   @fleet.reel(knot)
 }
 
 pub fn Scene.reel_all(edit self) {
   claim @fleet.tube == old @fleet.tube and every kite in @fleet.kites { not kite.is_flying() }
+  claim is_all_reeled(old @fleet, @fleet)
+  claim remembers(old @fleet, @fleet, (old @fleet).kites.filter(kite => kite.is_flying()))
 
   @fleet.reel_all()
 }
@@ -256,6 +270,10 @@ pub fn Scene.reel_all(edit self) {
 pub fn Scene.can_fly_again(self) -> Bool { not @fleet.on_offer().is_empty() }
 
 pub fn Scene.fly_again(edit self) {
+  claim has_flown_again(old @fleet, @fleet)
+  claim if old @can_fly_again() { @grip is none } else { identical(self, old self) }
+  claim not @can_fly_again()
+
   offer = @fleet.on_offer()
   if offer.is_empty() { return }
   @drop_grip()
