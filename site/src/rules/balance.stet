@@ -124,6 +124,13 @@ pub proof fn a_kite_lightens_the_building(
     == Balance.of(before, arms, weather).weight - piece.size()
 }
 
+// The order in which the kites went up makes no difference.
+pub proof fn the_same_kites_balance_alike(one: Tube, other: Tube, arms: [Arm], weather: Weather) {
+  require one.standing.size == arms.size and other.standing.size == arms.size
+  require is_permutation(one.flown, other.flown)
+  claim Balance.of(one, arms, weather) == Balance.of(other, arms, weather)
+}
+
 pub fn Balance.is_light(self) -> Bool { @lift >= @weight }
 
 pub fn Balance.is_level(self) -> Bool { @tilt.abs() <= max_level_tilt }

@@ -86,6 +86,35 @@ pub proof fn kites_share_no_tube(tube: Tube) {
   }
 }
 
+// No piece flies twice, so two tubes that fly the same ones differ only in their order.
+pub proof fn have_the_same_kites(one: Tube, other: Tube) {
+  require every piece in one.flown { other.flown.has(piece) }
+  require every piece in other.flown { one.flown.has(piece) }
+  claim is_permutation(one.flown, other.flown)
+
+  prove every piece in one.flown + other.flown {
+    one.flown.count_of(piece) == 1 and other.flown.count_of(piece) == 1
+  } by {
+    flies_once(one, piece)
+    flies_once(other, piece)
+  }
+}
+
+proof fn flies_once(tube: Tube, piece: Piece) {
+  require tube.flown.has(piece)
+  claim tube.flown.count_of(piece) == 1
+
+  // Each copy of the piece would have its knot, which is in one place only.
+  each_copy_has_the_link(tube.flown, piece, piece.knot)
+  prove not tube.standing[piece.knot]
+  count_of_positive(tube.flown, piece)
+}
+
+proof fn each_copy_has_the_link(pieces: [Piece], piece: Piece, link: Int) {
+  require piece.has(link)
+  claim pieces.count_of(piece) <= pieces.count(out => out.has(link))
+}
+
 // Takes a piece out of the building. Returns false if some of it is already flying.
 pub fn Tube.fling(edit self, piece: Piece) -> Bool {
   claim result == old @can_fling(piece)

@@ -1,5 +1,7 @@
 // The tube, together with a kite for each piece that's out of it.
-import ../rules/tube { Piece, Tube, kites_share_no_tube, only_a_kite_blocks_a_fling }
+import ../rules/tube {
+  Piece, Tube, have_the_same_kites, kites_share_no_tube, only_a_kite_blocks_a_fling,
+}
 import ../rules/wobble { StepMs }
 import ./geometry { Point }
 import ./kite { Kite, Throw }
@@ -242,6 +244,43 @@ pub proof fn reeling_restores_just_its_piece(
   claim every link, stands in after.tube.standing {
     stands == (before.tube.standing[link] or before.kites[index].piece.has(link))
   }
+}
+
+// The last reeling has only just begun, and every kite that it didn't take is flying.
+pub spec fn Fleet.has_just_reeled(self) -> Bool {
+  (every taken in @last_reeled {
+    any kite in @kites { kite.piece == taken.piece and kite.reeled_ms == 0 }
+  })
+    and every kite in @kites {
+      kite.is_flying()
+        or kite.reeled_ms == 0 and any taken in @last_reeled { taken.piece == kite.piece }
+    }
+}
+
+// A reeling's kites are all on offer from 700 ms after it, and none is before that.
+pub proof fn a_reeling_is_on_offer_once_home(reeled: Fleet, later: Fleet, ms: Int) {
+  require reeled.has_just_reeled() and ms >= 0 and has_moved_on(reeled, later, ms)
+  require identical(later.last_reeled, reeled.last_reeled)
+  claim if ms < 700 {
+    later.on_offer().is_empty()
+  } else {
+    identical(later.on_offer(), reeled.last_reeled)
+  }
+
+  kites_share_no_tube(reeled.tube)
+  prove every taken in later.last_reeled { later.flies_any_of(taken.piece) == (ms < 700) }
+}
+
+// Flying it again brings back the very pieces that were out, though maybe in another order.
+pub proof fn flying_again_undoes_a_reeling(reeled: Fleet, home: Fleet, after: Fleet, ms: Int) {
+  require reeled.has_just_reeled() and ms >= 700 and has_moved_on(reeled, home, ms)
+  require identical(home.last_reeled, reeled.last_reeled) and has_flown_again(home, after)
+  claim is_permutation(after.tube.flown, reeled.tube.flown)
+
+  a_reeling_is_on_offer_once_home(reeled, home, ms)
+  prove every piece in reeled.tube.flown { after.tube.flown.has(piece) }
+  prove every piece in after.tube.flown { reeled.tube.flown.has(piece) }
+  have_the_same_kites(after.tube, reeled.tube)
 }
 
 // The knot of the flying kite that's under a point, or failing that, just beside it. Where several

@@ -1,5 +1,5 @@
 // The whole toy as one value. It joins the rules to the shapes, and knows nothing of the browser.
-import ../rules/balance { Balance }
+import ../rules/balance { Balance, the_same_kites_balance_alike }
 import ../rules/classroom { Classroom, all_follow_the_floor }
 import ../rules/course { Course, a_step_runs_its_course, runs_its_course }
 import ../rules/flight { Flight, Phase, counts_the_mornings, follows_the_balance }
@@ -10,8 +10,8 @@ import ../rules/wobble { StepMs, Wobble, max_step_ms }
 import ./blueprint { Part, arms, schoolhouse }
 import ./camera { Camera }
 import ./fleet {
-  Fleet, has_flown_again, has_moved_on, is_all_reeled, is_reeled_at, perch_among, remembers,
-  time_adds_up,
+  Fleet, flying_again_undoes_a_reeling, has_flown_again, has_moved_on, is_all_reeled, is_reeled_at,
+  perch_among, remembers, time_adds_up,
 }
 import ./geometry { Point, middle_of, mix, point }
 import ./grip { Grip }
@@ -285,6 +285,33 @@ pub fn Scene.fly_again(edit self) {
     held = Grip { knot: kite.piece.knot, start: Point {}, hand: -kite.throw.recoil }
     @twangs.push(Twang { tug: held.tug() })
   }
+}
+
+// Reeling in the kite at `knot`, or else all of them, and flying again once they're home gives the
+// same balance in any weather. The page doesn't call this, which is here for its claim.
+fn Scene.flies_again_alike(take self, knot: Int?, frames: [u16], weather: Weather) -> Bool {
+  proved require @keeps_its_kites() and frames.sum(ms => Int(ms)) >= 700
+  proved require any kite in @fleet.kites { knot is none or kite.piece.knot == knot }
+  claim result
+
+  at_first = Balance.of(@fleet.tube, arms, weather)
+  if knot is some(chosen) { @reel(chosen) } else { @reel_all() }
+  spec reeled = @fleet
+  prove reeled.has_just_reeled()
+  for at, frame in frames {
+    invariant has_moved_on(reeled, @fleet, frames[..at].sum(ms => Int(ms)))
+    invariant identical(@fleet.last_reeled, reeled.last_reeled)
+
+    spec before = @fleet
+    @advance(frame)
+    proof time_adds_up(reeled, before, @fleet, frames[..at].sum(ms => Int(ms)), frame)
+  }
+
+  spec home = @fleet
+  @fly_again()
+  proof flying_again_undoes_a_reeling(reeled, home, @fleet, frames.sum(ms => Int(ms)))
+  proof the_same_kites_balance_alike(@fleet.tube, old @fleet.tube, arms, weather)
+  Balance.of(@fleet.tube, arms, weather) == at_first
 }
 
 fn reweigh(

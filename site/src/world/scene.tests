@@ -221,6 +221,12 @@ test "after any play, the school is soon drawn straight and at its tilt" (moves:
   expect floor.y.atan2(floor.x).to_degrees().is_near(F64(rested.balance.tilt) / 100.0, 0.001)
 }
 
+test "the first of three kites, or all of them, fly again to the same balance in a gale" {
+  var scene = Scene()
+  for link in [60, 900, 1730] { fling_link(edit scene, link, 100.0) }
+  expect scene.flies_again_alike(each(some(60), none), [250, 450], Weather { wind: :gale(:left) })
+}
+
 test "a wall that's put back twangs to both sides" {
   var scene = Scene()
   scene.pinch(scene.link_near(left_wall, 10.0) else panic("there's no wall"), left_wall)
