@@ -96,6 +96,8 @@ pub proof fn have_the_same_kites(one: Tube, other: Tube) {
     one.flown.count_of(piece) == 1 and other.flown.count_of(piece) == 1
   } by {
     flies_once(one, piece)
+
+    // The same goes for the other.
     flies_once(other, piece)
   }
 }
@@ -106,8 +108,6 @@ proof fn flies_once(tube: Tube, piece: Piece) {
 
   // Each copy of the piece would have its knot, which is in one place only.
   each_copy_has_the_link(tube.flown, piece, piece.knot)
-  prove not tube.standing[piece.knot]
-  count_of_positive(tube.flown, piece)
 }
 
 proof fn each_copy_has_the_link(pieces: [Piece], piece: Piece, link: Int) {

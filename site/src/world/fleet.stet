@@ -278,8 +278,6 @@ pub proof fn flying_again_undoes_a_reeling(reeled: Fleet, home: Fleet, after: Fl
   claim is_permutation(after.tube.flown, reeled.tube.flown)
 
   a_reeling_is_on_offer_once_home(reeled, home, ms)
-  prove every piece in reeled.tube.flown { after.tube.flown.has(piece) }
-  prove every piece in after.tube.flown { reeled.tube.flown.has(piece) }
   have_the_same_kites(after.tube, reeled.tube)
 }
 

@@ -297,10 +297,8 @@ fn Scene.flies_again_alike(take self, knot: Int?, frames: [u16], weather: Weathe
   at_first = Balance.of(@fleet.tube, arms, weather)
   if knot is some(chosen) { @reel(chosen) } else { @reel_all() }
   spec reeled = @fleet
-  prove reeled.has_just_reeled()
   for at, frame in frames {
     invariant has_moved_on(reeled, @fleet, frames[..at].sum(ms => Int(ms)))
-    invariant identical(@fleet.last_reeled, reeled.last_reeled)
 
     spec before = @fleet
     @advance(frame)
@@ -309,6 +307,8 @@ fn Scene.flies_again_alike(take self, knot: Int?, frames: [u16], weather: Weathe
 
   spec home = @fleet
   @fly_again()
+
+  // The same pieces are out again, and their order makes no difference.
   proof flying_again_undoes_a_reeling(reeled, home, @fleet, frames.sum(ms => Int(ms)))
   proof the_same_kites_balance_alike(@fleet.tube, old @fleet.tube, arms, weather)
   Balance.of(@fleet.tube, arms, weather) == at_first
