@@ -46,8 +46,10 @@ The proofs are about whole numbers: links of tube, forces, angles, times and pla
 | Rule | Proved | Only tested |
 |-|-|-|
 | The amount of tube never changes. | Each link is in the building or in exactly one kite, and they always add up to the whole schoolhouse. | A folded kite's outline and tail are drawn as long as its piece. The street hides none of the tube that's pulled over it. |
-| A kite is tethered where it was pinched. | Letting go of a taut grip always makes one kite, whose knot is the pinched link, and leaves the others alone. Nothing else makes one. The forecast is exactly the balance just after letting go. A part can be pinched, as the keys do it, for as long as any of it is standing. | Which link is under the pointer, when a grip is taut, how much tube a stretch asks for, and where the knot is drawn. The keys' ring keeps to its link as the school moves. |
+| A kite is tethered where it was pinched. | Letting go of a taut grip always makes one kite, whose knot is the pinched link, and leaves the others alone. Nothing else makes one, except flying it again. The forecast is exactly the balance just after letting go. A part can be pinched, as the keys do it, for as long as any of it is standing. | Which link is under the pointer, when a grip is taut, how much tube a stretch asks for, and where the knot is drawn. The keys' ring keeps to its link as the school moves. |
 | Reeling in a kite restores exactly its piece. | Reeling a knot brings home that kite and no other, after 700 ms. That puts back its piece's links and changes no others. A fling and then a reel leave the tube as it was. | The kite whose sail, edge or tail is pressed, or that the keys choose, is the one that's reeled. Every joint is drawn back in its place. |
+| A kite that flies again has the piece and the knot that it had before. | A reeling is remembered as just the flying kites that it took, if it took any, and only another reeling or flying it again changes that. One of them is on offer just when none of its tube is in a kite, counting itself on its way home. Flying again sends up every kite on offer with its old piece, knot and shape, makes no other, and disturbs none. It leaves no stretch and no offer. With nothing on offer, it changes nothing. | The button and F, and when the button is disabled. The kite is drawn leaving its place in the building, which twangs, and it keeps clear of one that has perched by its old place. |
+| Reeling in and flying again gives the same lift and tilt. | Start with no kite on its way home, reel in one or all, wait for 700 ms or more in frames of any length, and fly again. The same pieces are then out, and give the same lift, weight and tilt as they did in any one weather. | What the gauges read, and the heights at which the school stops. |
 | Each kite pulls at its own knot. | The balance is always that of the kites that are out now, in the weather at the school's height, and depends on nothing else. Its tilt is in proportion to the sum of each kite's pull times its knot's distance from the middle, up to 18°. One more kite never lowers the side that it's tied to. The school rocks about that tilt, and never past 18°. | Each link's distance from the middle. The school is drawn at the rocking's angle, which never jumps. |
 | Even the wildest fling wobbles to rest. | A wobble weakens at every step. Left alone for three seconds, in frames of any length, every kite's wobble and every twang is over. The school is then at its balance's tilt, unless it has crossed an edge or begun a new morning meanwhile. A kite on its way home may add 700 ms. | The page passes on each frame's time. After that, the walls are drawn straight, and a kite lies in the same place however hard it was thrown. It goes on bobbing in the wind. |
 | No child ever falls out. | There are always seven children and four desks, and each one's place is between the walls. Given the edges of a figure and of the bulging walls, it's pushed inside by the least that will do, if it fits at all. | Measuring those edges. Every figure is painted, and lies inside the drawn room as it leans and waves, while the walls bulge and twang. |
@@ -61,7 +63,7 @@ The proofs are about whole numbers: links of tube, forces, angles, times and pla
 
 The claims are about calls that return. So they assume that weighing the school and making the forecasts don't panic, and indexes, overflow and each `require` are checked at run time wherever they aren't proved.
 
-Page tests drive the mouse, fingers and keys in Chromium, and read back the gauges and the canvas's pixels. They check that the dashboard fits some seventy windows, from 320 by 320 up. They run the code for sound, but nobody has listened to it.
+Page tests drive the mouse, fingers and keys in Chromium, and read back the gauges and the canvas's pixels. They check that the dashboard fits some hundred windows, from 320 by 320 up. They run the code for sound, but nobody has listened to it.
 
 ## Choices that the brief left open
 
@@ -74,6 +76,9 @@ Page tests drive the mouse, fingers and keys in Chromium, and read back the gaug
 - A school that's crooked as it waits below an edge is told to get level, and still shows the lift that it would have above.
 - The school is drawn 40 m tall, but is all in one weather. So the next layer is drawn coming down as far as the roof, and sweeps past when the school crosses its edge.
 - In a tall window, larger kites fly further apart. They take new places when such a window is turned or resized.
+- A kite that's already on its way home is no part of a later reeling.
+- A kite that flies again is aimed as it first was, and takes the nearest free place in the sky. It counts as the newest for Backspace.
+- Where the dashboard is short of room, "Fly it again" is a paper plane with a tooltip.
 - In the smallest windows, the dashboard lists the layers in order without their heights.
 - Nothing is saved, so a reload brings back the whole schoolhouse, on morning 1.
 - The light wind that blows at every height moves the kites and the drizzle, and never the balance. If the device asks for less motion, the weather and the signs hold still.
