@@ -41,27 +41,37 @@ There are three layers on the way up. Each includes its lower edge and not its u
 
 ## The rules that it keeps
 
-The proofs are about whole numbers: links of tube, forces, angles, times and places on the floor. They cover the scene, whatever a handler asks of it. They stop where a pointer or a key becomes a link or a knot, and where those numbers become a picture. Both of those use floating point, and are only tested. Sliding and flying are proved of each step of up to 20 ms. Over a whole frame, it's proved that the flight goes one way and stops, and the rest is only tested.
+The proofs cover the numbers behind the picture: the tube, the forces, the tilt, the height, the time and each child's place on the floor. The tube is counted in links of 10 cm, and a kite's *piece* is the links that it's made of.
 
-| Rule | Proved | Only tested |
+Three things are only tested, for every rule:
+
+- **The controls:** which link or kite a pointer or a key picks, how much tube a stretch asks for, and what each button does and when it's disabled.
+- **All that's shown:** the picture, the gauges and the advice, and that the page passes on each frame's time.
+- **A kite's shape:** that it stays the same while the kite flies.
+
+| Rule | Proved | Also only tested |
 |-|-|-|
-| The amount of tube never changes. | Each link is in the building or in exactly one kite, and they always add up to the whole schoolhouse. | A folded kite's outline and tail are drawn as long as its piece. The street hides none of the tube that's pulled over it. |
-| A kite is tethered where it was pinched. | Letting go of a taut grip always makes one kite, whose knot is the pinched link, and leaves the others alone. Nothing else makes one, except flying it again. The forecast is exactly the balance just after letting go. A part can be pinched, as the keys do it, for as long as any of it is standing. | Which link is under the pointer, when a grip is taut, how much tube a stretch asks for, and where the knot is drawn. The keys' ring keeps to its link as the school moves. |
-| Reeling in a kite restores exactly its piece. | Reeling a knot brings home that kite and no other, after 700 ms. That puts back its piece's links and changes no others. A fling and then a reel leave the tube as it was. | The kite whose sail, edge or tail is pressed, or that the keys choose, is the one that's reeled. Every joint is drawn back in its place. |
-| A kite that flies again has the piece and the knot that it had before. | A reeling is remembered as just the flying kites that it took, if it took any, and only another reeling or flying it again changes that. One of them is on offer just when none of its tube is in a kite, counting itself on its way home. Flying again sends up every kite on offer with its old piece, knot and shape, makes no other, and disturbs none. It leaves no stretch and no offer. With nothing on offer, it changes nothing. | The button and F, and when the button is disabled. The kite is drawn leaving its place in the building, which twangs, and it keeps clear of one that has perched by its old place. |
-| Reeling in and flying again gives the same lift and tilt. | Start with no kite on its way home, reel in one or all, wait for 700 ms or more in frames of any length, and fly again. The same pieces are then out, and give the same lift, weight and tilt as they did in any one weather. | What the gauges read, and the heights at which the school stops. |
-| Each kite pulls at its own knot. | The balance is always that of the kites that are out now, in the weather at the school's height, and depends on nothing else. Its tilt is in proportion to the sum of each kite's pull times its knot's distance from the middle, up to 18°. One more kite never lowers the side that it's tied to. The school rocks about that tilt, and never past 18°. | Each link's distance from the middle. The school is drawn at the rocking's angle, which never jumps. |
-| Even the wildest fling wobbles to rest. | A wobble weakens at every step. Left alone for three seconds, in frames of any length, every kite's wobble and every twang is over. The school is then at its balance's tilt, unless it has crossed an edge or begun a new morning meanwhile. A kite on its way home may add 700 ms. | The page passes on each frame's time. After that, the walls are drawn straight, and a kite lies in the same place however hard it was thrown. It goes on bobbing in the wind. |
-| No child ever falls out. | There are always seven children and four desks, and each one's place is between the walls. Given the edges of a figure and of the bulging walls, it's pushed inside by the least that will do, if it fits at all. | Measuring those edges. Every figure is painted, and lies inside the drawn room as it leans and waves, while the walls bulge and twang. |
-| They slide downhill. | Until the rocking floor is within 3° for good, nobody who's still or going downhill moves uphill, and nobody gains speed uphill except by bouncing at the bottom. A bounce keeps at most a third of the speed. Past 3°, everybody gathers speed and moves by it, until they reach their place in the pile at the wall. On a level floor, each step takes them nearer to their seats. | They come to rest in the pile, or back at their seats, within six seconds. |
-| It takes the right balance to fly. | In the calm, the lift is two for each link that's flying, and the weight is the standing links plus 500 for the class. The school tears loose and climbs exactly when that balance is light and level, until it reaches the top or has to wait below an edge. It loses height just when it's too heavy, at no more than 64 m a second, and then the street takes hold of it again. | What the gauges and the advice show, and the height that's drawn. |
-| Weather changes the pull and the weight, and never a kite. | A breeze makes a link pull three, and a gale four, just if its kite's knot is on that side. A downpour adds 1,200 to the weight. The edges are 80 m apart, it's calm below 80 m and from 320 m, and the mornings repeat after three. Unless a kite is being reeled in, time leaves every piece as it was. | Which weather each layer has, and how it's named and painted. Which kites strain, and that their lines are bright and straight. |
-| The school never climbs into air where it would be too heavy. | After any step upward, it's still light. It waits only in the last meter below an edge. While it does, it has a forecast for the layer above, which is exactly its balance there just after letting go. | What the page says while it waits. |
-| Left alone, the school comes to rest. | With any kites, once none is on its way home, a light school never sinks and a heavy one never climbs, so neither shuttles across an edge. Within 104 seconds, in frames of any length, it has stopped at one height and one tilt, and it keeps them. | The heights and readings at which it stops. |
-| Every morning can be flown to the top. | The next morning begins just when a school that has reached 400 m is back at 0. | One way to the top on each of the three mornings, by the keys alone. |
-| A kite at rest is in view. | The same push, given the edges of a kite and of the window. | Measuring those edges. Every shape is in view from tip to tail, in four windows, as the wind turns. At 390 by 800, the four kites of a takeoff keep clear of each other and of the flag. A kite may leave the window while it's still wobbling. |
+| The amount of tube never changes. | Each link is in the building or in exactly one kite, and they always add up to the whole schoolhouse. | A kite's outline and tail are as long as its piece. |
+| A kite is tethered where it was pinched. | Letting go of a stretch makes one kite, knotted at the pinched link, and leaves the others alone. Nothing else makes one, except flying it again. A part can be pinched for as long as any of it is standing. | How far a pull must go to count as a stretch. |
+| The forecast comes true. | The lift and tilt that are forecast during a stretch are exactly those just after letting go. So is the lift that's forecast for the layer above. | |
+| Reeling in a kite restores exactly its piece. | That kite and no other is home after 700 ms. Its links are put back, and no others change. | |
+| A kite that flies again has the piece and the knot that it had before. | The last reeling that took any kite is remembered until it's used. Each of its kites is on offer just when it's home and none of its tube is in another kite. Flying again puts back any stretch, and sends up just those kites, with the piece, knot and shape that they had when reeled. It disturbs no other kite, and with nothing on offer it does nothing. | |
+| Reeling in and flying again gives the same lift and tilt. | This holds for one kite or all, in the same weather, if no kite was already on its way home and no other move comes between. | |
+| Each kite pulls at its own knot. | Lift and tilt depend only on the kites that are out and the weather that the school is in. Each kite tips it by its pull times its knot's distance from the middle, so one more kite never lowers its own side. The school never tips or rocks past 18°. | Each link's distance from the middle. The rocking never jumps. |
+| Even the wildest fling wobbles to rest. | Left alone, every kite and every twang stops wobbling within three seconds. So does the school's rocking, once it has stopped climbing or sinking. A kite on its way home may add 700 ms. It isn't proved that the rocking dies down during a climb or a fall. | A kite ends up in the same place however hard it was thrown, and goes on bobbing in the wind. |
+| No child ever falls out. | There are always seven children and four desks, and each one's place is between the walls. | All of each figure stays inside as it leans and waves, while the walls bulge. Only the push back from a wall is proved, and not the measuring. |
+| The children and desks slide downhill. | While the floor tilts past 3°, each gathers speed downhill until it reaches the pile at the wall. It goes uphill only by coasting or bouncing, and a bounce keeps at most a third of its speed. On a floor that's at rest within 3°, each moves toward its seat. | They don't set off for their seats while the floor is only rocking through level. They come to rest within six seconds. |
+| It takes the right balance to fly. | In the calm, a flying link lifts twice its own weight, and the class weighs as much as 50 m of tube. The school tears loose and climbs just when it's light and level, until it reaches the top or has to wait. It sinks just when it's too heavy, at no more than 64 m a second, and then sticks to the street again. | |
+| Weather changes the pull and the weight, and never a kite. | A breeze adds half to the pull of the kites that are knotted on its side, and a gale doubles it. A downpour weighs as much as 120 m of tube. No weather changes a kite's piece or knot. The layers are 80 m deep, it's calm below 80 m and from 320 m, and the mornings repeat after three. | Which weather each layer has. |
+| The school never climbs into air where it would be too heavy. | It's still light after any climb. It waits only in the last meter below a layer, and then has a forecast for that layer. | |
+| Left alone, the school comes to rest. | Once no kite is on its way home, a light school never sinks and a heavy one never climbs, so it can't shuttle between layers. Within 104 seconds it has stopped at one height and one tilt, and it keeps them. | The heights at which it stops. |
+| A flight to the top and back brings a new morning. | The next morning begins just when a school that has reached 400 m is back on the street. | |
+| Every morning can be flown to the top. | Not proved. | One way up on each of the three mornings, by the keys alone. |
+| A kite at rest is in view. One that's still wobbling may leave the window. | Only the push back from the window's edge, and not the measuring. | Every shape is in view from tip to tail, in four windows. At 390 by 800, the four kites of a takeoff keep clear of each other and of the flag. |
 
-The claims are about calls that return. So they assume that weighing the school and making the forecasts don't panic, and indexes, overflow and each `require` are checked at run time wherever they aren't proved.
+Time passes in steps of up to 20 ms. The rules for sliding, climbing and new mornings are proved of each step, and only tested over a whole frame. The times above hold for frames of any length.
+
+The proofs don't rule out a panic, such as an overflow while the school is being weighed. Whatever isn't proved safe is checked as the page runs.
 
 Page tests drive the mouse, fingers and keys in Chromium, and read back the gauges and the canvas's pixels. They check that the dashboard fits some hundred windows, from 320 by 320 up. They run the code for sound, but nobody has listened to it.
 
