@@ -31,3 +31,33 @@ All 161 claims still proved with these three slips planted in a scratch copy, so
 | Every kite turns into a diamond as time passes. | Yes |
 | The children walk back to their seats, even uphill, whenever the rocking floor passes within 3°. | Yes |
 | The rocking starts over at every step of a climb or a fall, so the drawn tilt never gets to the gauge's until the school stops. | No. I didn't run the page tests on it. |
+
+## 2027-01-08, a second look
+
+**One bug, on touch screens of some sizes.** I found none in the rules of the toy.
+
+### Bug: on a touch screen, the dashboard can cover the school, so its lower parts can't be grabbed
+
+- **Input.** Open a fresh page on a touch screen that's 712 by 360, like a phone on its side. Put a finger on the left fence, at (247, 251), drag it 80 px up and let go. I used Chromium's `Emulation.setTouchEmulationEnabled`, and `Emulation.setDeviceMetricsOverride` with `mobile: true`.
+- **The right answer.** A kite flies. SPEC.md says "Grab any part", the ticket says "The dashboard still fits small windows", and README says that it fits from 320 by 320 up. The same drag makes a kite with a mouse in that window, and with a finger before "Fly it again" was added (af024ff).
+- **What it did.** Nothing. The panel's top is at 238 px and the school's floor is at 263 px. The panel covers both fences, the floor, the lower half of the door and the children, and the advice covers most of the windows. Drags on the right fence, the floor and the door's lower half made no kite either, while one on the clock did.
+- **Where else.** At every width from 701 to 715, for each height that I tried from 320 to 450. At 712 by 320 the panel covers 36 px of a school that's 138 px tall. At 320 by 320 it covers 7 px, and 18 px on morning 3. Of 434 windows, it was over the floor in 17 on morning 1 and 27 on morning 3, though by 4 px or less in those not named here. With a mouse it was in none. The widths may differ with a phone's own fonts.
+
+### What I tried
+
+All of it was on the built page in headless Chromium, mostly with a clock that I stepped by hand.
+
+- Those 434 windows on all three mornings, by touch and by mouse. Larger default text, forced colors and the light theme.
+- Pictures of every stop on morning 1, in three windows, and of the sunrise at 2560 by 720 and 360 by 1400. The gauges matched the weather ticket's cases 1 to 4, apart from case 3's reeling, which I didn't try.
+- Frames of 1, 4, 7, 17 and 250 ms, which gave the same height at the same time. Reeling all in and flying again 140 times, over 70 minutes of the toy's time, gave the same readings, and the heap stayed under 4 MB.
+- Sound, measured at the output. It never clipped, Mute silenced it, and it came back after 42 presses of that button. On a touch screen, the first stretch is silent until the finger lifts.
+- The buttons by Tab, Enter and Space, R with modifier keys, Escape under a tooltip, keys after the help closes, F and R in quick turns, and flinging or stretching while a kite is on its way home.
+
+I didn't try another browser or a real phone, or listen to the sound.
+
+### For the owner to decide
+
+1. **With larger text set in the browser, the dashboard covers the school with a mouse too.** With a default of 24 px, it covers the lowest 41 px at 1366 by 650, and the lowest 111 px at 390 by 700. With 20 px, it covers 29 px at 390 by 700. Should the dashboard have to fit then?
+2. **A double click can reel in two kites, and F brings back only one.** At 1280 by 800, with less motion so that the kites hold still, make the takeoff and at once fling 8.8 m of the tree, the word SCHOOL and the left window. Four seconds later, double-click at (190, 110), where two kites overlap. Five kites are left, and F makes six. This happened at 1 of 35 spots on a kite. Should a double click count as one?
+3. **On a phone that's on its side, the words lie over the children.** At 667 by 320, the advice hides their lower halves on the street, and "School's out!" is written across them at the top.
+4. **R and F do nothing on a Russian keyboard layout.** The buttons still work.
