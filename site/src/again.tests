@@ -1,16 +1,11 @@
 // "Fly it again", as it's played on the page.
 import test_tabs { BrowserTab, css, wait }
-import ./helpers { fly, has_kites, open_school, stretch, stretch_by_keys, take_turn, wait_for_stop }
-import ./world/helpers as world_helpers { Turn, takeoff }
+import ./helpers { fly, has_kites, open_school, readings, stretch, stretch_by_keys, take_turn, taken_off }
+import ./world/helpers as world_helpers { Turn }
 
 with test_tabs
 
 const again = "Fly it again"
-
-// The lift, the tilt, the height, and the tube that's flying.
-fn readings(tab: BrowserTab) -> Text {
-  tab.texts(css(".reading, .altitude, .ledger dd:last-child")).join(", ")
-}
 
 const nothing_flies = "0%, 0°, 0 m, 0.0 m"
 const left_fence_flies = "21%, 18° right, 0 m, 22.0 m"
@@ -116,15 +111,6 @@ test "the help explains the button and lists its key" {
   tab.click("Help")
   expect tab.has_text(css("dialog"), "“Fly it again” sends the same kite back up")
   expect tab.texts(css("dialog dt")).has(again) and tab.texts(css("dialog kbd")).has("F")
-}
-
-// A small window is quicker to paint.
-fn taken_off() -> BrowserTab {
-  tab = open_school()
-  tab.resize(320, 320)
-  for turn in takeoff { take_turn(tab, turn) }
-  wait_for_stop(tab)
-  tab
 }
 
 test "a fleet that floated down after a stray R flies back to the same height" {

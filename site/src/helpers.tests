@@ -1,7 +1,7 @@
 // The page tests use a window in which a drawing unit is half a pixel, and give places in units.
 import test_tabs { BrowserTab, TestColor, css, open_blank_tab, wait }
 import ./world/blueprint { Part }
-import ./world/helpers { Turn }
+import ./world/helpers { Turn, takeoff }
 
 pub fn stage() -> Text { css("canvas") }
 
@@ -89,4 +89,18 @@ pub fn fly(tab: BrowserTab, turns: [Turn]) {
     take_turn(tab, turn)
     wait_for_stop(tab)
   }
+}
+
+// A small window is quicker to paint.
+pub fn taken_off() -> BrowserTab {
+  tab = open_school()
+  tab.resize(320, 320)
+  for turn in takeoff { take_turn(tab, turn) }
+  wait_for_stop(tab)
+  tab
+}
+
+// The lift, the tilt, the height, and the tube that's flying.
+pub fn readings(tab: BrowserTab) -> Text {
+  tab.texts(css(".reading, .altitude, .ledger dd:last-child")).join(", ")
 }
