@@ -14,6 +14,17 @@ pub fn open_school() -> BrowserTab {
   tab
 }
 
+// With less motion from the start, the scenery is the same in every frame.
+pub fn open_still_school() -> BrowserTab {
+  tab = open_blank_tab()
+  tab.resize(800, 460)
+  tab.set_frame_rate(4)
+  tab.set_reduced_motion(true)
+  tab.visit("/")
+  wait(1s)
+  tab
+}
+
 pub fn screen_x(x: Int) -> F64 { 400.0 + F64(x) / 2.0 }
 pub fn screen_y(y: Int) -> F64 { 335.8 + F64(y) / 2.0 }
 

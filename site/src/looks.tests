@@ -1,6 +1,6 @@
 // What the weather and the scenery look like on the way up.
-import test_tabs { BrowserTab, TestColor, css, open_blank_tab, wait }
-import ./helpers { color_at, fly, take_turn }
+import test_tabs { BrowserTab, TestColor, css, wait }
+import ./helpers { color_at, fly, open_still_school, take_turn }
 import ./world/blueprint { schoolhouse }
 import ./world/camera { Camera }
 import ./world/figures
@@ -9,17 +9,6 @@ import ./world/helpers as world_helpers { takeoff, ways_up }
 import ./world/scene as scenes { Scene }
 
 with test_tabs
-
-// With less motion from the start, the scenery is the same in every frame.
-fn open_still_school() -> BrowserTab {
-  tab = open_blank_tab()
-  tab.resize(800, 460)
-  tab.set_frame_rate(4)
-  tab.set_reduced_motion(true)
-  tab.visit("/")
-  wait(1s)
-  tab
-}
 
 // Two rows of pixels near the left edge of the window, or if `side` is 1, near the right. A single
 // row could pass between the streams of a breeze.
