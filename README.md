@@ -11,10 +11,10 @@ It's written in Stet, whose pages are experimental. This one has only been tried
 ## How to play
 
 - **Drag** any part of the tube, and **let go**. A longer stretch unravels more tube, and makes a larger kite. While you hold it, the gauges show what letting go would do.
-- **Click a kite** to reel it back in.
+- **Click a kite** to reel it back in. A click or tap within half a second and 20 px of one that reeled in a kite reels in nothing.
 - **Fly it again**, or F, sends back up whatever the last reeling took.
 - Reach **100% lift** with **no more than 3° of tilt**, and the school tears loose. In the air, a crooked school hangs where it is, and a heavy one floats back down.
-- On a keyboard, ← and → pinch a part, ↓ stretches it and ↑ flings it. Shift with ← or → chooses a kite, and Backspace reels it in. `?` lists the other keys.
+- On a keyboard, ← and → pinch a part, ↓ stretches it and ↑ flings it. Shift with ← or → chooses a kite, and Backspace reels it in. The arrows repeat when they're held, and a held Backspace counts as one press. `?` lists the other keys.
 
 ## Flying it again
 

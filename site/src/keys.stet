@@ -43,7 +43,7 @@ pub fn press(event: KeyEvent) {
     :drop => play.drop_grip()
     :previous_kite => play.choose_next_kite(-1)
     :next_kite => play.choose_next_kite(1)
-    :reel => play.reel_by_key()
+    :reel => if not event.repeat { play.reel_by_key() }
     :reel_all => play.reel_all()
     :fly_again => play.fly_again()
     :help => open_help()

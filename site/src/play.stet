@@ -9,6 +9,10 @@ import ./world/scene as scenes { Scene, Target }
 const mouse_reach = 26.0
 const finger_reach = 36.0
 
+// A press that's this near to one that reeled in a kite is part of a double click.
+const double_click_ms = 500.0
+const double_click_pixels = 20.0
+
 const links_per_creak = 20
 const stretch_per_key = Point { y: 55.0 }
 
@@ -28,6 +32,10 @@ pub live target: Target? = match @aim {
 
 // The pointer that holds the tube. Any other is ignored until it lets go.
 var holder: Int? = none
+
+// The latest presses that reeled in a kite, with their places in pixels.
+data Click { at: Point, ms: F64 }
+var reeling_clicks: List<Click> = []
 
 // The part that the arrow keys last pinched.
 var part = Part.word
@@ -58,7 +66,7 @@ pub fn press(event: PointerEvent) {
   @aim = :nowhere
   @scene.drop_grip()
   match target_at(place_of(event), if event.touch { finger_reach } else { mouse_reach }) {
-    some(:kite(knot)) => reel(knot)
+    some(:kite(knot)) => reel_by_click(knot, Click { at: point(event.x, event.y), ms: event.time_stamp })
     some(:link(link)) => {
       @scene.pinch(link, place_of(event))
       @holder = event.id
@@ -136,6 +144,13 @@ pub fn fling_by_key() {
 fn reel(knot: Int) {
   @scene.reel(knot)
   sound.reel()
+}
+
+fn reel_by_click(knot: Int, click: Click) {
+  @reeling_clicks.retain(earlier => click.ms - earlier.ms <= double_click_ms)
+  if @reeling_clicks.any(earlier => earlier.at.distance_to(click.at) <= double_click_pixels) { return }
+  @reeling_clicks.push(click)
+  reel(knot)
 }
 
 // The knots of the kites that aren't on their way home, from the oldest to the newest.
