@@ -1,6 +1,8 @@
 // "Fly it again", as it's played on the page.
 import test_tabs { BrowserTab, css, wait }
-import ./helpers { fly, has_kites, open_school, readings, stretch, stretch_by_keys, take_turn, taken_off }
+import ./helpers {
+  fly, has_kites, open_school, readings, stretch, stretch_by_keys, take_turn, taken_off,
+}
 import ./world/helpers as world_helpers { Turn }
 
 with test_tabs
@@ -137,4 +139,43 @@ test "kites fly again in the weather that the school is in now, even on the next
   expect readings(tab) == nothing_flies and tab.is_visible("Morning 2")
   fly(tab, [:fly_again])
   expect has_kites(tab, "7 kites") and readings(tab) == "447%, 18° left, 80 m, 140.8 m"
+}
+
+fn advice(tab: BrowserTab) -> Text { tab.texts(css(".advice"))[0] }
+
+fn landed_after_takeoff() -> BrowserTab {
+  tab = taken_off()
+  fly(tab, [:reel_all])
+  tab
+}
+
+test "a stretch warns of the kite whose tube it would take, and putting it back costs none" {
+  set_time_limit(240s)
+  tab = landed_after_takeoff()
+  stretch_by_keys(tab, :tree, 2)
+  expect advice(tab) == "Let go to fling the tree! It takes tube from 1 kite that could fly again."
+  tab.press("escape")
+  tab.press("f")
+  expect has_kites(tab, "4 kites") and advice(tab) == "Light and level. It's tearing loose!"
+}
+
+test "a stretch that takes no tube from the kite on offer has no warning" {
+  set_time_limit(120s)
+  tab = left_fence_reeled_home()
+  stretch_by_keys(tab, :tree, 2)
+  expect advice(tab) == "Let go to fling the tree!"
+}
+
+test "the advice says for a while that a kite stayed home" {
+  set_time_limit(240s)
+  tab = landed_after_takeoff()
+  take_turn(tab, :fling(:tree, 2))
+  tab.press("f")
+  expect has_kites(tab, "4 kites") and readings(tab) == "98%, 9° right, 0 m, 74.8 m"
+  expect advice(tab) == "1 kite stayed home, since its tube is in another."
+  wait(3500ms)
+  expect advice(tab) == "1 kite stayed home, since its tube is in another."
+  wait(1500ms)
+  expect advice(tab)
+    == "Whee, it's crooked! Fling from the right, or reel in a kite tied on the left."
 }
