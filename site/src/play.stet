@@ -66,7 +66,8 @@ pub fn press(event: PointerEvent) {
   @aim = :nowhere
   @scene.drop_grip()
   match target_at(place_of(event), if event.touch { finger_reach } else { mouse_reach }) {
-    some(:kite(knot)) => reel_by_click(knot, Click { at: point(event.x, event.y), ms: event.time_stamp })
+    some(:kite(knot)) =>
+      reel_by_click(knot, Click { at: point(event.x, event.y), ms: event.time_stamp })
     some(:link(link)) => {
       @scene.pinch(link, place_of(event))
       @holder = event.id
@@ -148,7 +149,10 @@ fn reel(knot: Int) {
 
 fn reel_by_click(knot: Int, click: Click) {
   @reeling_clicks.retain(earlier => click.ms - earlier.ms <= double_click_ms)
-  if @reeling_clicks.any(earlier => earlier.at.distance_to(click.at) <= double_click_pixels) { return }
+  if @reeling_clicks.any(earlier => earlier.at.distance_to(click.at) <= double_click_pixels) {
+    return
+  }
+
   @reeling_clicks.push(click)
   reel(knot)
 }
