@@ -21,7 +21,9 @@ It's written in Stet, whose pages are experimental. This one has only been tried
 - The last reeling is one kite, or all that were flying when "Reel all in" was pressed. A reeling that takes no kite doesn't count.
 - It's on offer from when those kites are home until it's used or another reeling starts. It outlasts other flings and a new morning, and works at any height. With nothing on offer, the button is disabled and F does nothing.
 - Each kite has the piece, the knot and the shape that it had before. A piece that's being stretched is put back first.
-- **A kite stays home if any of its tube has been flung in another kite since.** The ticket doesn't cover this. A link can't be in two kites, and a smaller kite wouldn't be the same one. The rest of that reeling still fly, and if there are none, nothing is on offer.
+- **A kite stays home if any of its tube has been flung in another kite since.** A link can't be in two kites, and a smaller kite wouldn't be the same one. The rest of that reeling still fly, and if there are none, nothing is on offer.
+- While letting go would take tube from kites that are on offer, the advice says how many.
+- When flying again leaves kites home, the advice says how many, for four seconds or until the next pinch or reeling. Pointing at a kite or choosing one doesn't end that. If every kite of the reeling has lost tube, F does nothing, so only the warning is given.
 
 ## The weather
 
@@ -56,6 +58,7 @@ Three things are only tested, for every rule:
 | The forecast comes true. | The lift and tilt that are forecast during a stretch are exactly those just after letting go. So is the lift that's forecast for the layer above. | |
 | Reeling in a kite restores exactly its piece. | That kite and no other is home after 700 ms. Its links are put back, and no others change. | |
 | A kite that flies again has the piece and the knot that it had before. | The last reeling that took any kite is remembered until it's used. Each of its kites is on offer just when it's home and none of its tube is in another kite. Flying again puts back any stretch, and sends up just those kites, with the piece, knot and shape that they had when reeled. It disturbs no other kite, and with nothing on offer it does nothing. | |
+| The warning comes true. | Letting go takes just as many kites off offer as are counted for the warning. Flying again counts just the kites that were reeled and don't go back up. | How long the advice says that they stayed home. |
 | Reeling in and flying again gives the same lift and tilt. | This holds for one kite or all, in the same weather, if no kite was already on its way home and no other move comes between. | |
 | Each kite pulls at its own knot. | Lift and tilt depend only on the kites that are out and the weather that the school is in. Each kite tips it by its pull times its knot's distance from the middle, so one more kite never lowers its own side. The school never tips or rocks past 18°. | Each link's distance from the middle. The rocking never jumps. |
 | Even the wildest fling wobbles to rest. | Left alone, every kite and every twang stops wobbling within three seconds. So does the school's rocking, once it has stopped climbing or sinking. A kite on its way home may add 700 ms. It isn't proved that the rocking dies down during a climb or a fall. | A kite ends up in the same place however hard it was thrown, and goes on bobbing in the wind. |

@@ -8,8 +8,11 @@ import ./world/scene { Scene, Target }
 pub fn advice(scene: Scene, target: Target?, is_aimed_by_keys: Bool) -> Text {
   if scene.grip is some(grip) {
     part = part_at(grip.knot)
-    return if grip.is_taut() { "Let go to fling {part}!" } else { "Now stretch {part}…" }
+    if not grip.is_taut() { return "Now stretch {part}…" }
+    return "Let go to fling {part}!{warning(scene.kites_at_stake())}"
   }
+
+  if scene.news is some(news) { return stayed_home(news.kites_left_home) }
 
   if target is some(:kite(knot)) {
     how = if is_aimed_by_keys { "Press Backspace" } else { "Click" }
@@ -21,6 +24,16 @@ pub fn advice(scene: Scene, target: Target?, is_aimed_by_keys: Bool) -> Text {
   }
 
   flight_advice(scene.phase(), scene.balance, scene.flight)
+}
+
+fn warning(kites: Int) -> Text {
+  if kites == 0 { return "" }
+  " It takes tube from {kites.with_noun("kite", "kites")} that could fly again."
+}
+
+fn stayed_home(kites: Int) -> Text {
+  if kites == 1 { return "1 kite stayed home, since its tube is in another." }
+  "{kites} kites stayed home, since their tube is in others."
 }
 
 fn flight_advice(phase: Phase, balance: Balance, flight: Flight) -> Text {

@@ -8,7 +8,7 @@ pub fn Piece.size(self) -> Int { @to - @from }
 
 pub fn Piece.has(self, link: Int) -> Bool { @from <= link < @to }
 
-pub spec fn Piece.overlaps(self, other: Piece) -> Bool { @from < other.to and other.from < @to }
+pub fn Piece.overlaps(self, other: Piece) -> Bool { @from < other.to and other.from < @to }
 
 pub type Tube { pub readonly standing: List<Bool>, pub readonly flown: List<Piece> }
   claim every piece in @flown { piece.to <= @standing.size }

@@ -145,6 +145,41 @@ pub fn Fleet.on_offer(self) -> List<Kite> {
   @last_reeled.filter(kite => @tube.can_fling(kite.piece))
 }
 
+// How many of the kites on offer have tube in this piece.
+pub fn Fleet.kites_at_stake(self, piece: Piece) -> Int {
+  @last_reeled.count(kite => @tube.can_fling(kite.piece) and kite.piece.overlaps(piece))
+}
+
+pub proof fn a_fling_costs_the_kites_at_stake(before: Fleet, after: Fleet, piece: Piece) {
+  require after.tube.flown == before.tube.flown + [piece]
+  require identical(after.last_reeled, before.last_reeled)
+  claim after.on_offer().size == before.on_offer().size - before.kites_at_stake(piece)
+
+  prove every kite in before.last_reeled {
+    after.tube.can_fling(kite.piece)
+      == (before.tube.can_fling(kite.piece) and not kite.piece.overlaps(piece))
+  } by {
+    only_a_kite_blocks_a_fling(before.tube, kite.piece)
+    only_a_kite_blocks_a_fling(after.tube, kite.piece)
+  }
+
+  each_is_kept_or_at_stake(before.last_reeled, before.tube, after.tube, piece)
+}
+
+proof fn each_is_kept_or_at_stake(kites: [Kite], before: Tube, after: Tube, piece: Piece) {
+  require every kite in kites {
+    after.can_fling(kite.piece) == (before.can_fling(kite.piece) and not kite.piece.overlaps(piece))
+  }
+
+  claim kites.count(kite => before.can_fling(kite.piece))
+    == kites.count(kite => after.can_fling(kite.piece))
+      + kites.count(kite => before.can_fling(kite.piece) and kite.piece.overlaps(piece))
+
+  if kites.size > 0 {
+    each_is_kept_or_at_stake(kites[..kites.size - 1], before, after, piece)
+  }
+}
+
 // The kites that were on offer are flying as they did before, and no other is new or disturbed.
 pub spec fn has_flown_again(before: Fleet, after: Fleet) -> Bool {
   offer = before.on_offer()

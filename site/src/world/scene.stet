@@ -10,8 +10,8 @@ import ../rules/wobble { StepMs, Wobble, max_step_ms }
 import ./blueprint { Part, arms, schoolhouse }
 import ./camera { Camera }
 import ./fleet {
-  Fleet, flying_again_undoes_a_reeling, has_flown_again, has_moved_on, is_all_reeled, is_reeled_at,
-  perch_among, remembers, time_adds_up,
+  Fleet, a_fling_costs_the_kites_at_stake, flying_again_undoes_a_reeling, has_flown_again,
+  has_moved_on, is_all_reeled, is_reeled_at, perch_among, remembers, time_adds_up,
 }
 import ./geometry { Point, middle_of, mix, point }
 import ./grip { Grip }
@@ -21,9 +21,13 @@ import ./sky { Sky }
 
 const strongest_recoil = 260.0
 const camera_lag_ms = 350.0
+const news_ms = 4000
 
 // A bulge that has been let go, and is shivering away.
 data Twang { tug: Tug, wobble: Wobble = Wobble.plucked() }
+
+// Flying again has just left so many kites home.
+pub data News { kites_left_home: Int, age_ms: Int = 0 }
 
 // A thing that can be taken hold of.
 pub type Target = link(Int) | kite(knot: Int)
@@ -41,6 +45,7 @@ pub type Scene {
   pub readonly flight: Flight = Flight(),
   pub readonly classroom: Classroom = Classroom(),
   pub readonly grip: Grip? = none,
+  pub readonly news: News? = none,
 
   // These follow the flight's altitude, layer and strain a little late, so that nothing starts
   // with a jerk.
@@ -139,7 +144,9 @@ fn Scene.link_near(self, at: Point, reach: F64) -> Int? {
 pub fn Scene.pinch(edit self, knot: Int, hand: Point) {
   claim if @fleet.tube.is_standing(knot) { @grip?.knot == knot } else { identical(self, old self) }
 
-  if @fleet.tube.is_standing(knot) { @grip = Grip { knot, start: hand, hand } }
+  if not @fleet.tube.is_standing(knot) { return }
+  @grip = Grip { knot, start: hand, hand }
+  @news = none
 }
 
 // Pinches what's left of a part, near its middle, and where it's lit if any of it is. Returns false
@@ -175,6 +182,9 @@ pub fn Scene.held_piece(self) -> Piece? {
   held = try @grip
   if held.is_taut() { @fleet.tube.unravel(held.knot, held.links_wanted()) } else { none }
 }
+
+// How many of the kites on offer would lose tube if the hand let go now.
+pub fn Scene.kites_at_stake(self) -> Int { @fleet.kites_at_stake(@held_piece() else return 0) }
 
 // The balance that there would be if the hand let go now.
 pub fn Scene.forecast(self) -> Balance? { @forecast_in(@flight.weather()) }
@@ -229,10 +239,17 @@ pub fn Scene.let_go(edit self) -> Piece? {
   claim old @forecast() == if result is none { none } else { some(@balance) }
   claim if old @forecast_above() is some(promised) { promised == @balance_above }
 
+  // So does the warning: letting go takes just that many kites off offer.
+  claim @fleet.on_offer().size == (old @fleet).on_offer().size - old @kites_at_stake()
+
   held = try @grip
   (loose, posture) = (@held_piece(), @posture())
   @drop_grip()
-  if loose is some(piece) { @launch(held, piece, posture) }
+  if loose is some(piece) {
+    @launch(held, piece, posture)
+    proof a_fling_costs_the_kites_at_stake(old @fleet, @fleet, piece)
+  }
+
   loose
 }
 
@@ -257,6 +274,7 @@ pub fn Scene.reel(edit self, knot: Int) {
   )
 
   @fleet.reel(knot)
+  @news = none
 }
 
 pub fn Scene.reel_all(edit self) {
@@ -265,6 +283,7 @@ pub fn Scene.reel_all(edit self) {
   claim remembers(old @fleet, @fleet, (old @fleet).kites.filter(kite => kite.is_flying()))
 
   @fleet.reel_all()
+  @news = none
 }
 
 pub fn Scene.can_fly_again(self) -> Bool { not @fleet.on_offer().is_empty() }
@@ -274,8 +293,16 @@ pub fn Scene.fly_again(edit self) {
   claim if old @can_fly_again() { @grip is none } else { identical(self, old self) }
   claim not @can_fly_again()
 
+  // The news counts every kite that was reeled and hasn't gone back up.
+  claim if old @can_fly_again() {
+    missing = (old @fleet).last_reeled.size - (@fleet.kites.size - (old @fleet).kites.size)
+    if missing == 0 { @news is none } else { @news?.kites_left_home == missing }
+  }
+
   offer = @fleet.on_offer()
   if offer.is_empty() { return }
+  kites_left_home = @fleet.last_reeled.size - offer.size
+  @news = if kites_left_home > 0 { News { kites_left_home } } else { none }
   @drop_grip()
   @fleet.fly_again(@posture(), @sky)
   reweigh(@fleet.tube, @flight, edit @balance, edit @balance_above, edit @rocking)
@@ -461,6 +488,8 @@ fn Scene.step(edit self, ms: StepMs) {
   @classroom.advance(ms, @rocking)
   for edit twang in @twangs { twang.wobble.advance(ms) }
   @twangs.retain(twang => not twang.wobble.is_still())
+  if edit @news is some(news) { news.age_ms += ms }
+  if @news?.age_ms is some(age) and age >= news_ms { @news = none }
 
   catching_up = F64(ms) / camera_lag_ms
   @height = mix(@height, F64(@flight.altitude) / 1000.0, catching_up)
