@@ -125,6 +125,39 @@ test "the next morning begins only after a flight to the top" {
   expect gauges(scene) == "0 m, 0%, 0°" and scene.flight.morning == 2
 }
 
+// For a quarter of a second, the school is drawn at just the tilt that its kites give it.
+fn expect_no_rocking(edit scene: Scene) {
+  for _ in 0..25 {
+    expect scene.posture().angle.to_degrees().is_near(F64(scene.balance.tilt) / 100.0, 0.001)
+    scene.advance(10)
+  }
+}
+
+test "the rocking dies down while the school is still sinking" {
+  var scene = first_morning(0)
+  take_turn(edit scene, :reel(:door))
+  scene.advance(4500)
+  expect scene.phase() == :sinking and gauges(scene) == "21 m, 81%, 3° right"
+  expect_no_rocking(edit scene)
+}
+
+test "the rocking dies down while the school is still climbing" {
+  var scene = Scene()
+  for turn in takeoff { take_turn(edit scene, turn) }
+  scene.advance(3000)
+  expect_no_rocking(edit scene)
+  expect scene.phase() == :climbing
+}
+
+test "a new morning doesn't draw out the rocking, since the street is calm on every one" {
+  var scene = first_morning(5)
+  for part in [Part.clock, :door, :word] { take_turn(edit scene, :reel(part)) }
+  while scene.flight.meters() >= 80 { scene.advance(10) }
+  scene.advance(3000)
+  expect scene.flight.morning == 2
+  expect_no_rocking(edit scene)
+}
+
 test "on the third morning the school waits at 79 m" {
   var scene = start_of(3)
   play(edit scene, takeoff)
