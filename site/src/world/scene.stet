@@ -81,6 +81,10 @@ pub type Scene {
   claim every method except [pinch, pinch_part, pull_to, drop_grip, let_go, fly_again] {
     identical(@grip, old @grip)
   }
+  // Only a new kite or the passing of time touches the rocking.
+  claim every method except [let_go, launch, fly_again, advance, step, fly] {
+    @rocking == old @rocking
+  }
   // Only time moves the school and its class.
   claim every method except [advance, step, fly] {
     @flight == old @flight and @classroom == old @classroom
@@ -223,7 +227,7 @@ pub fn Scene.let_go(edit self) -> Piece? {
   claim if result is some(flung) {
     flung.knot == (old @grip)?.knot and @fleet.tube.flown == old @fleet.tube.flown + [flung]
   } else {
-    identical(@fleet, old @fleet)
+    identical(@fleet, old @fleet) and @rocking == old @rocking
   }
 
   // The new kite stays out, and the others are left as they were.
@@ -374,6 +378,11 @@ spec fn settles_for(before: Scene, after: Scene, ms: Int) -> Bool {
   }
 }
 
+// The rocking is `ms` nearer to its end.
+spec fn rocks_less(before: Scene, after: Scene, ms: Int) -> Bool {
+  after.rocking.wobble.age_ms == min(before.rocking.wobble.age_ms + ms, 3000)
+}
+
 spec fn Scene.keeps_its_kites(self) -> Bool {
   every kite in @fleet.kites { kite.is_flying() }
 }
@@ -395,6 +404,7 @@ spec fn drifts_for(before: Scene, after: Scene, ms: Int) -> Bool {
     and identical(after.fleet.tube, before.fleet.tube)
     and runs_its_course(before.course(), after.course(), ms)
     and after.most_ms_to_rest() <= max(before.most_ms_to_rest() - ms, 0)
+    and if after.flight.layer() == before.flight.layer() { rocks_less(before, after, ms) }
 }
 
 // Left alone for three seconds, in frames of any length, every wobble is over. A kite that's on its
@@ -406,6 +416,13 @@ fn Scene.after_frames(take self, frames: [u16]) -> Scene {
         or result.changes_of_air.count > old @changes_of_air.count)
       and result.twangs.is_empty()
       and every kite in result.fleet.kites { kite.is_flying() and kite.wobble.is_still() }
+  }
+
+  // Three seconds with the same kites in the same layer end the rocking, wherever it's going.
+  claim if (old self).keeps_its_kites()
+      and result.flight.layer() == old @flight.layer()
+      and frames.sum(ms => Int(ms)) >= 3000 {
+    result.rocking.wobble.is_still() and result.rocking.tilt() == result.balance.tilt
   }
 
   // In any weather and with any kites, the school is at rest within 104 seconds.
@@ -460,6 +477,11 @@ fn Scene.step(edit self, ms: StepMs) {
   claim settles_for(old self, self, ms)
   claim drifts_for(old self, self, ms)
 
+  // Only a kite that gets home, or a new layer, keeps the rocking from dying down.
+  claim if @fleet.kites.size == old @fleet.kites.size and @flight.layer() == old @flight.layer() {
+    rocks_less(old self, self, ms)
+  }
+
   // The class slides by the tilt that's drawn, and not by the one that the school is swinging to.
   claim all_follow_the_floor(old @classroom, @classroom, @rocking, ms)
 
@@ -503,8 +525,8 @@ fn Scene.fly(edit self, ms: StepMs) {
   claim runs_its_course((old self).course(), @course(), ms)
 
   // Only a change of air rocks the school, and one that has stopped meets none.
-  claim if @changes_of_air.count == old @changes_of_air.count {
-    @rocking == old @rocking
+  claim if @flight.layer() == old @flight.layer() {
+    @rocking == old @rocking and @changes_of_air.count == old @changes_of_air.count
   } else {
     @changes_of_air.count > old @changes_of_air.count and not (old self).course().has_stopped()
   }
