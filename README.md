@@ -61,7 +61,8 @@ Three things are only tested, for every rule:
 | The warning comes true. | Letting go takes just as many kites off offer as are counted for the warning. Flying again counts just the kites that were reeled and don't go back up. | How long the advice says that they stayed home. |
 | Reeling in and flying again gives the same lift and tilt. | This holds for one kite or all, in the same weather, if no kite was already on its way home and no other move comes between. | |
 | Each kite pulls at its own knot. | Lift and tilt depend only on the kites that are out and the weather that the school is in. Each kite tips it by its pull times its knot's distance from the middle, so one more kite never lowers its own side. The school never tips or rocks past 18°. | Each link's distance from the middle. The rocking never jumps. |
-| Even the wildest fling wobbles to rest. | Left alone, every kite and every twang stops wobbling within three seconds. So does the school's rocking, once it has stopped climbing or sinking. A kite on its way home may add 700 ms. It isn't proved that the rocking dies down during a climb or a fall. | A kite ends up in the same place however hard it was thrown, and goes on bobbing in the wind. |
+| Even the wildest fling wobbles to rest. | Left alone, every kite and every twang stops wobbling within three seconds. A kite on its way home may add 700 ms. | A kite ends up in the same place however hard it was thrown, and goes on bobbing in the wind. |
+| The rocking dies down, wherever the school is going. | It's over within three seconds of the last time that a kite flew or got home, or the school entered another layer, whether or not the school is moving. Nothing else starts it. The tilt is then just the one that the kites give. | |
 | No child ever falls out. | There are always seven children and four desks, and each one's place is between the walls. | All of each figure stays inside as it leans and waves, while the walls bulge. Only the push back from a wall is proved, and not the measuring. |
 | The children and desks slide downhill. | While the floor tilts past 3°, each gathers speed downhill until it reaches the pile at the wall. It goes uphill only by coasting or bouncing, and a bounce keeps at most a third of its speed. On a floor that's at rest within 3°, each moves toward its seat. | They don't set off for their seats while the floor is only rocking through level. They come to rest within six seconds. |
 | It takes the right balance to fly. | In the calm, a flying link lifts twice its own weight, and the class weighs as much as 50 m of tube. The school tears loose and climbs just when it's light and level, until it reaches the top or has to wait. It sinks just when it's too heavy, at no more than 64 m a second, and then sticks to the street again. | |

@@ -56,7 +56,7 @@ pub type Scene {
   rocking: Rocking = Rocking.resting_at(0),
   twangs: List<Twang> = [],
 
-  // How many edges it has crossed, and new mornings it has seen.
+  // How many edges it has crossed.
   changes_of_air: ProofOnly<Tally> = proof_only(Tally { count: 0 }),
 }
   // The tube is always the whole of the blueprint's, and the balance is always that of the tube.
@@ -535,9 +535,12 @@ fn Scene.fly(edit self, ms: StepMs) {
 
   before = copy @flight
   @flight.advance(ms, @balance, @balance_above)
-  if @flight.layer() != before.layer() or @flight.morning != before.morning {
+  if @flight.layer() != before.layer() {
     @changes_of_air = proof_only(Tally { count: @changes_of_air.count + 1 })
     reweigh(@fleet.tube, @flight, edit @balance, edit @balance_above, edit @rocking)
+  } else if @flight.morning != before.morning {
+    // The street is calm on every morning, so only the air above is new.
+    @balance_above = Balance.of(@fleet.tube, arms, @flight.weather_above())
   }
 
   // The kites are the same on both sides of an edge, so the school goes on the way it was going.
