@@ -195,6 +195,9 @@ test "a balanced fleet flies the school to the sunrise, and reeling it in lands 
   wait(11s)
   expect tab.texts(css(".altitude")) == ["0 m"] and tab.is_visible("The Schoolhouse Takes Off")
   expect is_lit(tab, -30, -312) and not is_lit(tab, -250, -330)
+  expect tab.is_visible("Five in the morning, on day 2 of summer.")
+  tab.reload()
+  expect tab.is_visible("Five in the morning, on the first day of summer.")
 }
 
 test "the street ripples, unless the person has asked for less motion" {
