@@ -133,10 +133,12 @@ test "the keys fly all three mornings, and the dashboard shows each one's weathe
       "Lift in the downpour above: 84%, 126%, 1° left, 79 m",
     ),
   ]
+  days = ["the first day", "day 2", "day 3"]
   for i, (layers, first_stop) in mornings {
     // A small window is quicker to paint.
     tab.resize(320, 320)
     expect outlook(tab) == layers and ledger(tab) == ["177.4 m", "0.0 m"]
+    expect tab.texts(css(".banner p")) == ["Five in the morning, on {days[i]} of summer."]
     take_off(tab)
     expect tab.texts(css(".above, [aria-current=true] dd, .reading, .altitude")).join(", ")
       == first_stop
@@ -152,6 +154,7 @@ test "the keys fly all three mornings, and the dashboard shows each one's weathe
   }
 
   expect outlook(tab) == "Morning 4, left breeze, downpour, right breeze"
+  expect tab.texts(css(".banner p")) == ["Five in the morning, on day 4 of summer."]
   tab.reload()
   expect outlook(tab) == mornings[0].0
 }
