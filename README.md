@@ -39,7 +39,7 @@ There are three layers on the way up. Each includes its lower edge and not its u
 - A **breeze** makes each kite that's knotted on its side pull half as hard again, and a **gale** twice as hard, for both lift and tilt. A knot exactly in the middle is on neither side.
 - A **downpour** adds the weight of 120 m of tube, and tips nothing.
 - The school never climbs into air where it would be too heavy. It waits in the last meter below, shows the lift that it would have above, and goes on by itself once it can.
-- When a school that has reached the top is back on the street, the next morning begins. Morning 4 has the weather of morning 1, and so on.
+- When a school that has reached the top is back on the street, the next morning begins. Morning 4 has the weather of morning 1, and so on. The line under the title gives the day's number.
 
 ## The rules that it keeps
 

@@ -4,6 +4,7 @@ import ./dashboard { Dashboard }
 import ./keys
 import ./paint/picture { Easel }
 import ./play
+import ./words
 import ./world/camera { Camera }
 
 // A hidden tab gets no frames, so a longer gap than this is cut short.
@@ -57,6 +58,6 @@ view Banner() {
 
   <header class="banner" class.away={not @is_untouched}>
     <h1>"The Schoolhouse Takes Off"</h1>
-    <p>"Five in the morning, on the first day of summer."</p>
+    <p>"Five in the morning, on {words.day(play.scene.flight.morning)} of summer."</p>
   </header>
 }

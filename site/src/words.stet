@@ -1,7 +1,7 @@
 // What the page says about the scene.
 import ./rules/balance { Balance }
 import ./rules/flight as flights { Flight, Phase }
-import ./rules/weather as weathers { Weather, Wind }
+import ./rules/weather as weathers { Morning, Weather, Wind }
 import ./world/blueprint { schoolhouse }
 import ./world/scene { Scene, Target }
 
@@ -96,6 +96,10 @@ fn low_side(balance: Balance) -> Str {
 
 fn high_side(balance: Balance) -> Str {
   if balance.tilt > 0 { "left" } else { "right" }
+}
+
+pub fn day(morning: Morning) -> Text {
+  if morning == 1 { "the first day" } else { "day {morning}" }
 }
 
 pub fn tilt(balance: Balance) -> Text {
