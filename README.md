@@ -6,7 +6,7 @@ It's written in Stet, whose pages are experimental. This one has only been tried
 
     stet run --watch    # serves it at http://127.0.0.1:8080
     stet prove          # proves the claims
-    stet test           # needs Node 22.15 or later, and Chromium
+    stet test --scripts # needs Node 22.15 or later, and Chromium
 
 ## How to play
 
@@ -41,6 +41,15 @@ There are three layers on the way up. Each includes its lower edge and not its u
 - The school never climbs into air where it would be too heavy. It waits in the last meter below, shows the lift that it would have above, and goes on by itself once it can.
 - When a school that has reached the top is back on the street, the next morning begins. Morning 4 has the weather of morning 1, and so on. The line under the title gives the day's number.
 
+## Limits
+
+- In any window from 320 by 320 up, with a mouse or a touch screen, the panel is wholly in view and clear of a level school.
+- So are the advice, the lift above and "School's out!", once the window's longer side is 568 px or more.
+- With the browser's default text at up to 24 px, all this holds from 390 by 650 up. The dashboard's text may grow less than was asked.
+- Where room is short, the school is drawn smaller or higher. A crooked school's low end may still dip behind the dashboard.
+- A second finger can't press a button during a stretch.
+- R and F need a Latin keyboard layout.
+
 ## The rules that it keeps
 
 The proofs cover the numbers behind the picture: the tube, the forces, the tilt, the height, the time and each child's place on the floor. The tube is counted in links of 10 cm, and a kite's *piece* is the links that it's made of.
@@ -71,13 +80,15 @@ Three things are only tested, for every rule:
 | Left alone, the school comes to rest. | Once no kite is on its way home, a light school never sinks and a heavy one never climbs, so it can't shuttle between layers. Within 104 seconds it has stopped at one height and one tilt, and it keeps them. | The heights at which it stops. |
 | A flight to the top and back brings a new morning. | The next morning begins just when a school that has reached 400 m is back on the street. | |
 | Every morning can be flown to the top. | Not proved. | One way up on each of the three mornings, by the keys alone. |
+| Every part of a level school can be seen and grabbed, within the limits above. | Not proved. | Where everything lies on each morning, in three dozen windows, by mouse and by touch, with text of 16, 20 and 24 px. The fences and the door are dragged in three windows. |
+| One press reels in one kite. | Not proved. | Held keys, and bursts of clicks and taps. |
 | A kite at rest is in view. One that's still wobbling may leave the window. | Only the push back from the window's edge, and not the measuring. | Every shape is in view from tip to tail, in four windows. At 390 by 800, the four kites of a takeoff keep clear of each other and of the flag. |
 
 Time passes in steps of up to 20 ms. The rules for sliding, climbing and new mornings are proved of each step, and only tested over a whole frame. The times above hold for frames of any length.
 
 The proofs don't rule out a panic, such as an overflow while the school is being weighed. Whatever isn't proved safe is checked as the page runs.
 
-Page tests drive the mouse, fingers and keys in Chromium, and read back the gauges and the canvas's pixels. They check that the dashboard fits some hundred windows, from 320 by 320 up. They run the code for sound, but nobody has listened to it.
+Page tests drive the mouse, fingers and keys in Chromium, and read back the gauges and the canvas's pixels. They check that the dashboard fits some hundred windows, from 320 by 320 up. They run the code for sound, but nobody has listened to it. A page test can't set the browser's default text size, so the scripts in test/ drive Chromium themselves. Touch is emulated, and a phone's own fonts haven't been tried.
 
 ## Choices that the brief left open
 
@@ -93,6 +104,7 @@ Page tests drive the mouse, fingers and keys in Chromium, and read back the gaug
 - A kite that's already on its way home is no part of a later reeling.
 - A kite that flies again is aimed as it first was, and takes the nearest free place in the sky. It counts as the newest for Backspace.
 - Where the dashboard is short of room, "Fly it again" is a paper plane with a tooltip.
+- Room is always kept for the longest advice, so the school holds still as the words change. It may shift a little on a new morning, if the layers' names take another line.
 - In the smallest windows, the dashboard lists the layers in order without their heights.
 - Nothing is saved, so a reload brings back the whole schoolhouse, on morning 1.
 - The light wind that blows at every height moves the kites and the drizzle, and never the balance. If the device asks for less motion, the weather and the signs hold still.

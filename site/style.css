@@ -17,26 +17,38 @@ canvas.can-pinch { cursor: grab; }
 canvas.can-reel { cursor: pointer; }
 canvas.pinching { cursor: grabbing; }
 
-/* Words that lie over the picture let the pointer through to it. */
-
-.banner {
+/* Words that lie over the picture let the pointer through to it. They grow with the browser's default
+   text for as long as the window measures 21 by 36 em. The layouts below are chosen by ems too, so
+   large text gets the layout of a smaller window. */
+.overlay {
+  --text: min(1rem, max(16px, min(100vmin / 21, 100vmax / 36)));
   position: absolute;
-  inset: 7vh 1rem auto;
-  text-align: center;
+  inset: 0;
+  container-type: size;
+  font-size: var(--text);
   pointer-events: none;
+}
+
+/* The title goes up with the school, when the dashboard takes some of the stage's height. */
+.banner {
+  --stage: calc(100cqh - var(--shortfall));
+  --headline: min(7vw, 0.07 * var(--stage));
+  position: absolute;
+  inset: calc(0.07 * var(--stage)) 1rem auto;
+  text-align: center;
   transition: opacity 0.8s, visibility 0.8s;
 }
 .banner.away { opacity: 0; visibility: hidden; }
 .banner h1, .finale {
   margin: 0;
-  font-size: clamp(1.5rem, min(9vw, 7vh), 4.5rem);
+  font-size: clamp(1.3 * var(--text), var(--headline), 4.5 * var(--text));
   font-weight: 700;
   font-style: italic;
   line-height: 1.1;
   color: #fff3fb;
   text-shadow: 0 0 0.08em #ff8ccb, 0 0 0.35em var(--pink), 0 0 1em var(--pink);
 }
-.banner p { margin: 0.7em 0 0; font-size: clamp(0.85rem, 2.2vh, 1.3rem); color: #cdbff5; }
+.banner p { margin: 0.7em 0 0; font-size: clamp(0.85em, 2.2vh, 1.3em); color: #cdbff5; }
 
 .finale { color: #47155c; text-shadow: 0 0 0.15em #fff2c8, 0 0 0.6em #fff2c8; animation: dawn 2s; }
 @keyframes dawn { from { opacity: 0; } }
@@ -46,17 +58,33 @@ dialog.help h2 { outline: none; }
 dialog.help p { color: #e6dcff; }
 
 .dashboard {
+  --gap: 0.5rem;
   position: absolute;
   inset: auto 0.5rem max(0.75rem, env(safe-area-inset-bottom));
   display: grid;
   grid-template-columns: 100%;
   justify-items: center;
-  gap: 0.5rem;
-  pointer-events: none;
+  gap: var(--gap);
+}
+
+/* The school stands on top of this box, whose height is fixed so that it holds still as the words
+   change. It holds the longest advice that a level school gets, and part of the row above that. This
+   row is only used in the air, where the school hovers clear of the rest of it. */
+.words {
+  --headline: min(9vw, 7vh);
+  --lines: 1;
+  --padding: 0.35rem;
+  display: flex;
+  flex-direction: column;
+  justify-content: flex-end;
+  align-items: center;
+  gap: var(--gap);
+  height: calc(var(--lines) * 1lh + 2 * var(--padding) + var(--gap) + max(1.3em, 0.55 * var(--headline)));
+  font-size: 1.1em;
 }
 .notices { display: flex; flex-wrap: wrap-reverse; justify-content: center; gap: 0.2rem 0.4rem; }
 .notices p, .panel { background: rgb(16 9 38 / 0.82); border-radius: 1.1rem; }
-.notices p { margin: 0; padding: 0.35rem 1.1rem; font-size: 1.1rem; text-align: center; text-wrap: balance; color: #fff3d1; }
+.notices p { margin: 0; padding: var(--padding) 1em; text-align: center; text-wrap: balance; color: #fff3d1; }
 .above strong { color: var(--pink); font-variant-numeric: tabular-nums; }
 .above.ready strong { color: var(--green); }
 .panel {
@@ -65,19 +93,27 @@ dialog.help p { color: #e6dcff; }
   justify-content: space-between;
   align-items: center;
   gap: 0.6rem 1rem;
-  width: 59rem;
+  width: calc(59 * var(--text));
   max-width: 100%;
   padding: 0.6rem 0.75rem 0.6rem 1.25rem;
   border: 1px solid rgb(190 160 255 / 0.22);
-  font-size: 0.85rem;
+  font-size: calc(0.85 * var(--text));
   font-variant-numeric: tabular-nums;
   pointer-events: auto;
 }
+
+/* The look would size these by the browser's text, however little room there was. */
+.panel { --label: calc(0.8125 * var(--text)); --button: calc(2 * var(--text)); }
+@media (pointer: coarse) { .panel { --label: calc(0.875 * var(--text)); --button: calc(2.75 * var(--text)); } }
+
 .panel dl, .panel dd, .panel dt { margin: 0; }
-.panel dt { color: #b9aae0; font-weight: 400; }
+.panel dt { color: #b9aae0; font-size: var(--label); font-weight: 400; }
 .panel dd { text-align: right; color: white; }
 .controls { display: flex; }
-.ledger { display: grid; grid-template-columns: auto 3.7rem; gap: 0 0.4rem; }
+.controls button { height: var(--button); min-height: 0; }
+.controls .icon { width: var(--button); }
+.controls .icon svg { font-size: calc(1.1 * var(--label)); }
+.ledger { display: grid; grid-template-columns: auto calc(3.7 * var(--text)); gap: 0 0.4rem; }
 
 .outlook { display: flex; align-items: center; gap: 0.6em; width: 100%; line-height: 1.2; }
 .outlook dl { display: flex; flex: 1; gap: 0.3em; }
@@ -90,7 +126,8 @@ dialog.help p { color: #e6dcff; }
 .layer[aria-current="true"] > * { color: #251040; }
 
 .gauges { display: flex; gap: 1.5rem; }
-.gauge { --tone: var(--pink); display: grid; grid-template-columns: auto 1fr; gap: 0.35rem; width: 8.5rem; }
+.gauge { --tone: var(--pink); display: grid; grid-template-columns: auto 1fr; gap: 0.35rem; width: calc(8.5 * var(--text)); }
+.gauge > * { white-space: nowrap; }
 .gauge.ready { --tone: var(--green); }
 .gauge.height { --tone: var(--gold); }
 .gauge .reading, .gauge .altitude { font-weight: 700; color: var(--tone); }
@@ -101,65 +138,71 @@ dialog.help p { color: #e6dcff; }
 .level-zone { left: 50%; translate: -50%; outline: 1.5px solid var(--green); outline-offset: 3px; }
 .marble { width: 0.5rem; translate: -50%; scale: 1.3; }
 
-@media (max-width: 900px) {
-  .notices p { font-size: 1rem; }
-  .panel { column-gap: 0; width: min(100%, 28rem); padding-inline: 1rem; }
+@container (width <= 56.25em) {
+  .words { font-size: 1em; }
+  .panel { column-gap: 0; width: min(100%, calc(28 * var(--text))); padding-inline: 1rem; }
   .gauges, .gauge { width: 100%; }
   .gauges { gap: 0.8rem; }
-  .outlook { font-size: 0.75rem; }
+  .outlook { font-size: calc(0.75 * var(--text)); }
   .layer { flex-direction: column; justify-content: start; }
 }
 
+@container (width <= 45em) { .words { --lines: 2; } }
+@container (width <= 23.5em) { .words { --lines: 3; } }
+
 /* In a tall window, this puts the title between the town's signs and the school's spire. */
 @media (max-aspect-ratio: 2/3) {
-  .banner { top: calc(66% - 87vw); }
+  .banner { --headline: 9vw; top: max(0.5em, 0.66 * var(--stage) - 87vw); }
   .banner p { font-size: 3.6vw; }
 }
 
-@media (max-height: 520px), (max-height: 680px) and (max-width: 900px) {
-  .dashboard { bottom: 0.25rem; gap: 0.2rem; }
-  .notices p { padding-block: 0.1rem; font-size: 0.85rem; }
-  .panel { gap: 0.2rem 1rem; width: auto; padding-block: 0.2rem; font-size: 0.75rem; }
+@container (height <= 32.5em), (height <= 42.5em) and (width <= 56.25em) {
+  .dashboard { --gap: 0.2rem; bottom: 0.25rem; }
+  .words { --lines: 1; --padding: 0.1rem; font-size: 0.85em; }
+  .panel { gap: 0.2rem 1rem; width: auto; padding-block: 0.2rem; font-size: calc(0.75 * var(--text)); }
   .gauges { flex-grow: 1; width: auto; min-width: 0; }
-  .gauge { flex-grow: 1; width: 6rem; }
+  .gauge { flex-grow: 1; width: calc(6 * var(--text)); }
 }
 
-@media (max-height: 680px) and (min-width: 661px) {
+@container (height <= 42.5em) and (width > 41.25em) {
   .layer { flex-direction: row; justify-content: center; }
 }
 
-/* Another row would cover the school here, so only a screen reader gets the buttons' captions. */
-@media (max-height: 520px) and (max-width: 700px), (max-width: 370px) {
+/* Another row would crowd the school here, so only a screen reader gets the buttons' captions. */
+@container (height <= 32.5em) and (width <= 45em), (width <= 23.125em) {
   .panel { column-gap: 0.5rem; padding-inline: 0.75rem 0.25rem; }
   .controls .caption { position: absolute; width: 1px; height: 1px; overflow: hidden; clip-path: inset(50%); }
 }
 
 /* Here there's room for one caption, but not for two. */
-@media (max-width: 470px), (max-height: 680px) and (max-width: 780px), (min-width: 901px) and (max-width: 960px) {
+@container (width <= 29.375em), (height <= 42.5em) and (width <= 48.75em), (width > 56.25em) and (width <= 60em) {
   .again .caption { position: absolute; width: 1px; height: 1px; overflow: hidden; clip-path: inset(50%); }
 }
 
-@media (max-height: 680px) and (max-width: 660px) {
-  .notices p { padding-inline: 0.5rem; font-size: 0.75rem; line-height: 1.25; }
-  .outlook { font-size: 0.65rem; }
+@container (height <= 42.5em) and (width <= 41.25em) {
+  .words { font-size: 0.75em; line-height: 1.25; }
+  .notices p { padding-inline: 0.5rem; }
+  .outlook { font-size: calc(0.65 * var(--text)); }
 }
 
+@container (height <= 42.5em) and (width <= 34em) { .words { --lines: 2; } }
+
 /* Here every row is squeezed, and only a screen reader gets the layers' heights. */
-@media (max-height: 480px) and (max-width: 660px) {
+@container (height <= 30em) and (width <= 41.25em) {
   .panel { row-gap: 0.1rem; line-height: 1.1; }
   .outlook { line-height: 1; }
   .layer { justify-content: center; padding-block: 0.1em; }
   .layer dt { position: absolute; width: 1px; height: 1px; overflow: hidden; clip-path: inset(50%); }
   .gauge { row-gap: 0.2rem; }
   .track { height: 0.35rem; }
-  .controls button { height: 1.5rem; min-height: 0; padding-block: 0; }
+  .controls button { height: calc(1.5 * var(--text)); padding-block: 0; }
 }
 
-@media (max-height: 480px) and (max-width: 600px) {
-  .controls button { width: 1.5rem; min-width: 0; padding-inline: 0; }
+@container (height <= 30em) and (width <= 37.5em) {
+  .controls button, .controls .icon { width: calc(1.5 * var(--text)); min-width: 0; padding-inline: 0; }
 }
 
-@media (max-height: 480px) and (max-width: 567px) {
-  .ledger { grid-template-columns: repeat(2, auto 2.9rem); white-space: nowrap; }
+@container (height <= 30em) and (width < 35.5em) {
+  .ledger { grid-template-columns: repeat(2, auto calc(2.9 * var(--text))); white-space: nowrap; }
   .ledger dd { text-align: left; }
 }

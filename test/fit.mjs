@@ -158,7 +158,10 @@ async function play(device, tab) {
   await takeOff()
   await fly(["tree", 2], ["SCHOOL", 5])
   await check(/Too crooked to climb in the downpour, without the left breeze/, { isLevel: false })
-  await fly(["left window", 5], ["tree"], ["left window"])
+  await fly(["left window", 5], ["tree"])
+  await stretch("left wall", 5)
+  await check(/Lift\d{3}%Tilt\d{2}° rightHeight320 m/, { isLevel: false })
+  await fly(["left window"])
   await check(/School's out!Good morning/)
   await warn()
   await check(/School's out!.*could fly again/)

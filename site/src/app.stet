@@ -1,4 +1,5 @@
 import browser
+import page
 import widgets/tooltips
 import ./dashboard { Dashboard }
 import ./keys
@@ -22,14 +23,18 @@ fn animate(canvas: HTMLCanvasElement) {
 }
 
 fn camera_for(canvas: HTMLCanvasElement) -> Camera {
-  Camera { width: F64(max(canvas.client_width, 1)), height: F64(max(canvas.client_height, 1)) }
+  (width, height) = (F64(max(canvas.client_width, 1)), F64(max(canvas.client_height, 1)))
+  dashboard = page.rect(".dashboard") else panic("the dashboard is always drawn")
+  Camera { width, height, covered: height - dashboard.y }
 }
 
 view Page() {
   <main class="dark" on.keydown={keys.press(event)}>
     <Stage/>
-    <Banner/>
-    <Dashboard/>
+    <div class="overlay">
+      <Banner/>
+      <Dashboard/>
+    </div>
     <keys.Help/>
     <tooltips.Tooltips/>
   </main>
@@ -55,8 +60,9 @@ view Stage() {
 
 view Banner() {
   live is_untouched = play.scene.fleet.kites.is_empty() and play.scene.phase() == :parked
+  live shortfall = play.scene.sky.camera.height - play.scene.sky.camera.stage_height()
 
-  <header class="banner" class.away={not @is_untouched}>
+  <header class="banner" class.away={not @is_untouched} style.--shortfall="{@shortfall}px">
     <h1>"The Schoolhouse Takes Off"</h1>
     <p>"Five in the morning, on {words.day(play.scene.flight.morning)} of summer."</p>
   </header>

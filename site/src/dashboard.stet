@@ -16,17 +16,19 @@ pub view Dashboard() {
   live flying = play.scene.fleet.kites.sum(kite => kite.piece.size())
 
   <div class="dashboard">
-    if play.scene.phase() == :arrived { <h2 class="finale">"School's out!"</h2> }
-    <div class="notices">
-      <p role="status" class="advice">
-        {words.advice(play.scene, play.target, play.is_aimed_by_keys)}
-      </p>
-      if play.scene.forecast_above() is some(above) {
-        <p class="above" class.ready={above.is_light()}>
-          "Lift in {words.air_above(play.scene.flight)}: "
-          <strong>"{above.lift_percent()}%"</strong>
+    <div class="words">
+      if play.scene.phase() == :arrived { <h2 class="finale">"School's out!"</h2> }
+      <div class="notices">
+        <p role="status" class="advice">
+          {words.advice(play.scene, play.target, play.is_aimed_by_keys)}
         </p>
-      }
+        if play.scene.forecast_above() is some(above) {
+          <p class="above" class.ready={above.is_light()}>
+            "Lift in {words.air_above(play.scene.flight)}: "
+            <strong>"{above.lift_percent()}%"</strong>
+          </p>
+        }
+      </div>
     </div>
     <div class="panel">
       <Outlook flight={play.scene.flight}/>

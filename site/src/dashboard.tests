@@ -108,7 +108,11 @@ test "the dashboard fits on both sides of each width at which the buttons change
   set_time_limit(120s)
   tab = open_school()
   fling(tab, -356, -100, 300)
-  expect_fit(tab, [370, 371, 470, 471, 600, 601, 700, 701, 780, 781, 960, 961], [320, 521, 681])
+  expect_fit(
+    tab,
+    [370, 371, 470, 471, 600, 601, 700, 701, 720, 721, 780, 781, 960, 961],
+    [320, 521, 681],
+  )
 }
 
 fn outlook(tab: BrowserTab) -> Text { tab.texts(css(".morning, .layer dd")).join(", ") }

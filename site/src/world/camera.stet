@@ -5,15 +5,29 @@ import ./geometry { Point, point }
 const least_width = 840.0
 const least_height = 920.0
 
-pub data Camera { width: F64 = 1280.0, height: F64 = 800.0 }
+// The yard is painted this far below the floor.
+const yard_depth = 10.0
 
-pub fn Camera.scale(self) -> F64 { min(@width / least_width, @height / least_height) }
+// `covered` is how much of the bottom of the window the dashboard needs.
+pub data Camera { width: F64 = 1280.0, height: F64 = 800.0, covered: F64 = 0.0 }
 
 pub fn Camera.is_tall(self) -> Bool { @width < @height }
 
-pub fn Camera.origin(self) -> Point {
-  point(@width / 2.0, @height * (if @is_tall() { 0.66 } else { 0.73 }))
+// How far down the stage the floor is.
+fn Camera.floor_share(self) -> F64 {
+  if @is_tall() { 0.66 } else { 0.73 }
 }
+
+// Where the dashboard would cover the school, the stage is fitted as if the window were shorter.
+pub fn Camera.stage_height(self) -> F64 {
+  // A window that's too small for the dashboard still shows something of the school.
+  clear = max(@height - @covered, @height / 4.0)
+  min(@height, clear / (@floor_share() + yard_depth / least_height))
+}
+
+pub fn Camera.scale(self) -> F64 { min(@width / least_width, @stage_height() / least_height) }
+
+pub fn Camera.origin(self) -> Point { point(@width / 2.0, @stage_height() * @floor_share()) }
 
 pub fn Camera.to_stage(self, on_screen: Point) -> Point { (on_screen - @origin()) / @scale() }
 

@@ -106,7 +106,8 @@ pub fn Scene.fit_to(edit self, camera: Camera) {
     identical(@fleet.kites[i], Kite { ..kite, perch: @fleet.kites[i].perch })
   }
 
-  must_move = camera != @sky.camera and (camera.is_tall() or @sky.camera.is_tall())
+  must_move =
+    camera.origin() != @sky.camera.origin() and (camera.is_tall() or @sky.camera.is_tall())
   @sky.camera = camera
   if must_move { @fleet.perch_again(@sky) }
 }
