@@ -166,6 +166,7 @@ pub proof fn a_fling_costs_the_kites_at_stake(before: Fleet, after: Fleet, piece
   each_is_kept_or_at_stake(before.last_reeled, before.tube, after.tube, piece)
 }
 
+// Each kite that was on offer either still is, or was at stake, so the counts add up.
 proof fn each_is_kept_or_at_stake(kites: [Kite], before: Tube, after: Tube, piece: Piece) {
   require every kite in kites {
     after.can_fling(kite.piece) == (before.can_fling(kite.piece) and not kite.piece.overlaps(piece))

@@ -340,8 +340,10 @@ fn Scene.flies_again_alike(take self, knot: Int?, frames: [u16], weather: Weathe
   spec home = @fleet
   @fly_again()
 
-  // The same pieces are out again, and their order makes no difference.
+  // The same pieces are out again.
   proof flying_again_undoes_a_reeling(reeled, home, @fleet, frames.sum(ms => Int(ms)))
+
+  // Their order makes no difference.
   proof the_same_kites_balance_alike(@fleet.tube, old @fleet.tube, arms, weather)
   Balance.of(@fleet.tube, arms, weather) == at_first
 }
