@@ -8,7 +8,9 @@ pub fn Piece.size(self) -> Int { @to - @from }
 
 pub fn Piece.has(self, link: Int) -> Bool { @from <= link < @to }
 
-pub fn Piece.overlaps(self, other: Piece) -> Bool { @from < other.to and other.from < @to }
+pub fn Piece.shares_tube_with(self, other: Piece) -> Bool { @has(other.from) or other.has(@from) }
+
+pub spec fn Piece.overlaps(self, other: Piece) -> Bool { @from < other.to and other.from < @to }
 
 pub type Tube { pub readonly standing: List<Bool>, pub readonly flown: List<Piece> }
   claim every piece in @flown { piece.to <= @standing.size }

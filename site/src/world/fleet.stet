@@ -147,7 +147,7 @@ pub fn Fleet.on_offer(self) -> List<Kite> {
 
 // How many of the kites on offer have tube in this piece.
 pub fn Fleet.kites_at_stake(self, piece: Piece) -> Int {
-  @last_reeled.count(kite => @tube.can_fling(kite.piece) and kite.piece.overlaps(piece))
+  @last_reeled.count(kite => @tube.can_fling(kite.piece) and kite.piece.shares_tube_with(piece))
 }
 
 pub proof fn a_fling_costs_the_kites_at_stake(before: Fleet, after: Fleet, piece: Piece) {
@@ -174,7 +174,7 @@ proof fn each_is_kept_or_at_stake(kites: [Kite], before: Tube, after: Tube, piec
 
   claim kites.count(kite => before.can_fling(kite.piece))
     == kites.count(kite => after.can_fling(kite.piece))
-      + kites.count(kite => before.can_fling(kite.piece) and kite.piece.overlaps(piece))
+      + kites.count(kite => before.can_fling(kite.piece) and kite.piece.shares_tube_with(piece))
 
   if kites.size > 0 {
     each_is_kept_or_at_stake(kites[..kites.size - 1], before, after, piece)
