@@ -1,7 +1,9 @@
 import test_tabs { BrowserTab, css, wait }
-import ./helpers { color_at, fling, has_kites, is_lit, open_school, stretch }
+import ./helpers {
+  color_at, fling, has_kites, is_lit, open_school, stretch, stretch_by_keys, take_turn,
+}
 import ./world/blueprint { Part }
-import ./world/geometry { point }
+import ./world/helpers as world
 import ./world/scene as scenes { Scene }
 
 with test_tabs
@@ -30,28 +32,21 @@ test "a pinch by the keys isn't left behind in the air as the school tips" {
   expect not is_lit(tab, -200, -76)
 }
 
-// Pinches a part and stretches it, by the keys on the page and directly in `scene`.
-fn stretch_both(tab: BrowserTab, edit scene: Scene, part: Part, presses: Int) {
-  while not tab.is_visible("Now stretch {part.label}…") { tab.press("right") }
-  for _ in 0..presses { tab.press("down") }
-  expect scene.pinch_part(part)
-  start = scene.grip?.start else panic("nothing is held")
-  scene.pull_to(start + point(0.0, 55.0 * F64(presses)))
-}
-
 test "as the school tips or takes off, the keys' ring stays the same way from its link" {
   set_time_limit(120s)
   (flung, presses): (List<Part>, Int) =
     each(([:flag], 0), ([:tree], 2), ([:left_fence, :clock, :door, :right_fence], 1))
   tab = open_school()
+
+  // This scene is given the same turns as the page's.
   var scene = Scene()
   for part in flung {
-    stretch_both(tab, edit scene, part, 5)
-    tab.press("up")
-    expect scene.let_go() is not none
+    take_turn(tab, :fling(part, 5))
+    world.take_turn(edit scene, :fling(part, 5))
   }
 
-  stretch_both(tab, edit scene, :word, presses)
+  stretch_by_keys(tab, :word, presses)
+  world.stretch_part(edit scene, :word, 44 * presses)
   held = copy scene.grip else panic("nothing is held")
   for _ in 0..3 {
     wait(750ms)

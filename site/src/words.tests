@@ -1,4 +1,4 @@
-import ./world/geometry { point }
+import ./world/helpers as world { down }
 
 test "the advice names the side that hangs low" {
   right_low = Balance { lift: 0, weight: 1, tilt: 800 }
@@ -11,19 +11,15 @@ test "the advice names the side that hangs low" {
 expect [meters(0), meters(7), meters(1774)] == ["0.0 m", "0.7 m", "177.4 m"]
 
 // These links are near enough to each other that flings often want the same tube.
-data Fling { link: u8, size: u8 }
+type Link = Int where 0 <= it <= 510
+data Fling { link: Link, distance: u8 }
 type Flings = List<Fling> where it.size <= 6
-
-fn stretch(edit scene: Scene, fling: Fling) {
-  scene.pinch(2 * Int(fling.link), point(0.0, 0.0))
-  scene.pull_to(point(0.0, F64(fling.size)))
-}
 
 // Five small kites, and then these, have been flung and reeled home.
 fn reeled_home(flings: [Fling]) -> Scene {
   var scene = Scene()
-  for fling in List.filled_by(5, i => Fling { link: u8(20 * i), size: 30 }) + flings {
-    stretch(edit scene, fling)
+  for fling in List.filled_by(5, i => Fling { link: 40 * i, distance: 30 }) + flings {
+    world.stretch(edit scene, fling.link, down(F64(fling.distance)))
     _ = scene.let_go()
   }
 
@@ -38,7 +34,7 @@ test "a stretch warns of just as many kites as it then takes off offer" (
 ) {
   var scene = reeled_home(first)
   for fling in then {
-    stretch(edit scene, fling)
+    world.stretch(edit scene, fling.link, down(F64(fling.distance)))
     (said, offered) = (advice(scene, none, false), scene.fleet.on_offer().size)
     _ = scene.let_go()
     match offered - scene.fleet.on_offer().size {
@@ -58,7 +54,7 @@ test "kites that stay home are counted for four seconds, or until a pinch or a r
 ) {
   var scene = reeled_home(first)
   for fling in then {
-    stretch(edit scene, fling)
+    world.stretch(edit scene, fling.link, down(F64(fling.distance)))
     _ = scene.let_go()
   }
 

@@ -1,8 +1,7 @@
 // Flying the last reeling again.
 import ../rules/tube { Piece }
 import ./blueprint { Part, schoolhouse }
-import ./geometry { point }
-import ./helpers { Turn, stretch, take_turn, takeoff }
+import ./helpers { Turn, down, fling, stretch, stretch_part, take_turn, takeoff }
 import ./scene as scenes { Scene }
 import ./shapes { Shape }
 
@@ -63,7 +62,7 @@ test "a kite whose tube has been flung since stays home, and the rest of its ree
 
 test "if that leaves no kite, nothing is on offer and a stretch is left alone" {
   var scene = after([:fling(:clock, 5), :reel_all, :fling(:clock, 1)])
-  stretch(edit scene, :tree, 88)
+  stretch_part(edit scene, :tree, 88)
   scene.fly_again()
   expect not scene.can_fly_again() and parts_flying(scene) == [:clock]
   expect scene.held_piece()?.size() == 88
@@ -71,7 +70,7 @@ test "if that leaves no kite, nothing is on offer and a stretch is left alone" {
 
 test "a stretch of the kite's own tube is put back, and doesn't keep it home" {
   var scene = after([:fling(:clock, 5), :reel_all])
-  stretch(edit scene, :clock, 44)
+  stretch_part(edit scene, :clock, 44)
   scene.fly_again()
   expect scene.grip is none and scene.fleet.tube.flown.map(piece => piece.size()) == [220]
 }
@@ -110,20 +109,18 @@ test "a kite keeps clear of one that has perched by its old place" {
 
 test "the whole tube, flung in scraps, flies again" {
   var scene = Scene()
-  for link in 0..schoolhouse.links.size by 20 { fling_scrap(edit scene, link) }
-  for link in 0..schoolhouse.links.size { fling_scrap(edit scene, link) }
+  for gap in [20, 1] {
+    for link in 0..schoolhouse.links.size by gap {
+      if scene.fleet.tube.is_standing(link) { fling(edit scene, link, down(24.25)) }
+    }
+  }
+
   (pieces, balance) = (copy scene.fleet.tube.flown, copy scene.balance)
   expect pieces.size == 169 and scene.fleet.tube.links_standing() == 0
   scene.reel_all()
   scene.advance(700)
   scene.fly_again()
   expect scene.fleet.tube.flown == pieces and scene.balance == balance
-}
-
-fn fling_scrap(edit scene: Scene, link: Int) {
-  scene.pinch(link, point(0.0, 0.0))
-  scene.pull_to(point(0.0, 24.0))
-  _ = scene.let_go()
 }
 
 // A plain model, from the ticket's words. It keeps the time at which each reeled kite is due home.
@@ -156,8 +153,7 @@ test "any play offers and flies just the kites that the model does" (moves: List
     match move {
       :fling(link, size) => {
         // These are near enough to each other that they often want the same tube.
-        scene.pinch(3 * Int(link), point(0.0, 0.0))
-        scene.pull_to(point(0.0, 24.0 + F64(size)))
+        stretch(edit scene, 3 * Int(link), down(24.25 + F64(size)))
         if scene.let_go() is some(piece) {
           model.out.push(Flier { piece, shape: scene.fleet.kites[model.out.size].shape })
         }

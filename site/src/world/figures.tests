@@ -1,5 +1,5 @@
 import ./blueprint { Link, Part, schoolhouse }
-import ./helpers { is_inside }
+import ./helpers { down, fling, is_inside, stretch }
 
 test "seven children and four desks are drawn, each at its seat" {
   scene = Scene()
@@ -12,11 +12,7 @@ test "seven children and four desks are drawn, each at its seat" {
 
 test "there's clear floor between any two desks, at their seats or piled against a wall" {
   var scene = Scene()
-  if each(false, true) {
-    stretch(edit scene, 60, point(0.0, 300.0))
-    expect scene.let_go() is not none
-  }
-
+  if each(false, true) { fling(edit scene, 60, down(300.0)) }
   scene.advance(6000)
   posture = scene.posture()
   desks = of_class(scene, posture)[7..].map(desk => {
@@ -54,12 +50,6 @@ fn is_class_indoors(scene: Scene) -> Bool {
   true
 }
 
-fn stretch(edit scene: Scene, link: Int, pull: Point) {
-  hand = scene.posture().joint(link)
-  scene.pinch(link, hand)
-  scene.pull_to(hand + pull)
-}
-
 fn expect_indoors_for(edit scene: Scene, ms: Int) {
   expect is_class_indoors(scene)
   for _ in 0..ms / 50 {
@@ -71,8 +61,7 @@ fn expect_indoors_for(edit scene: Scene, ms: Int) {
 
 test "children who hit a wall at full tilt lean and wave inside it" {
   var scene = Scene()
-  stretch(edit scene, each(60, 1730), point(0.0, 300.0))
-  expect scene.let_go() is not none
+  fling(edit scene, each(60, 1730), down(300.0))
   expect_indoors_for(edit scene, 4000)
   expect scene.classroom.children.any(child => child.place.abs() == 178_000)
 }
@@ -80,8 +69,7 @@ test "children who hit a wall at full tilt lean and wave inside it" {
 test "a wall that bulges and twangs never passes through the children piled against it" {
   (knot, low_wall) = each((60, Part.right_wall), (1730, Part.left_wall))
   var scene = Scene()
-  stretch(edit scene, knot, point(0.0, 100.0))
-  expect scene.let_go() is not none
+  fling(edit scene, knot, down(100.0))
   scene.advance(6000)
   pull = each(point(300.0, 0.0), point(-300.0, 0.0), point(0.0, 300.0))
   stretch(edit scene, links_of(low_wall)[each(1, 15, 28, 42)], pull)

@@ -1,3 +1,4 @@
+// What the tests of the scene share. They play it directly, with no page.
 import ./blueprint { Part, schoolhouse }
 import ./geometry { Point, point }
 import ./scene as scenes { Scene }
@@ -13,6 +14,31 @@ pub fn is_inside(at: Point, outline: [Point]) -> Bool {
   }
 
   crossings % 2 == 1
+}
+
+pub fn down(distance: F64) -> Point { point(0.0, distance) }
+
+// Pulls whatever is pinched this far from where it was pinched.
+pub fn pull_by(edit scene: Scene, pull: Point) {
+  if scene.grip?.start is some(start) { scene.pull_to(start + pull) }
+}
+
+// Pinches a link where it's drawn, and pulls it. A link that's flying is left alone.
+pub fn stretch(edit scene: Scene, link: Int, pull: Point) {
+  scene.pinch(link, scene.posture().joint(link))
+  pull_by(edit scene, pull)
+}
+
+// Stretches a link and lets go, which has to make a kite.
+pub fn fling(edit scene: Scene, link: Int, pull: Point) {
+  stretch(edit scene, link, pull)
+  expect scene.let_go() is not none
+}
+
+// Stretches so many links from the place where the keys pinch a part.
+pub fn stretch_part(edit scene: Scene, part: Part, links: Int) {
+  expect scene.pinch_part(part)
+  pull_by(edit scene, down(1.25 * F64(links)))
 }
 
 // What a player does by the keys. A fling has so many presses of the down arrow.
@@ -35,16 +61,10 @@ pub const ways_up: List<List<Turn>> = [
   ],
 ]
 
-pub fn stretch(edit scene: Scene, part: Part, links: Int) {
-  expect scene.pinch_part(part)
-  start = scene.grip?.start else panic("nothing is held")
-  scene.pull_to(start + point(0.0, 1.25 * F64(links)))
-}
-
 pub fn take_turn(edit scene: Scene, turn: Turn) {
   match turn {
     :fling(part, presses) => {
-      stretch(edit scene, part, 44 * presses)
+      stretch_part(edit scene, part, 44 * presses)
       expect scene.let_go() is not none
     }
     :reel(part) => {

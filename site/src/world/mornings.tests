@@ -3,7 +3,7 @@ import ../rules/balance { Balance }
 import ../words
 import ./blueprint { Part, schoolhouse }
 import ./geometry { point }
-import ./helpers { Turn, stretch, take_turn, takeoff, ways_up }
+import ./helpers { Turn, stretch_part, take_turn, takeoff, ways_up }
 import ./scene as scenes { Scene }
 
 // Takes some turns at once, and then waits for a minute.
@@ -175,7 +175,7 @@ test "every morning can be flown to the top, and the weather repeats after three
 test "it takes exactly 115.8 m of kites to enter the first morning's downpour" {
   (links, lift, meters) = each((1157, 99, 159), (1158, 100, 160))
   var scene = first_morning(1)
-  stretch(edit scene, :word, links - 968)
+  stretch_part(edit scene, :word, links - 968)
   expect scene.forecast_above()?.lift_percent() == lift
 
   // A piece that's only stretched doesn't lift.
@@ -187,14 +187,10 @@ test "it takes exactly 115.8 m of kites to enter the first morning's downpour" {
 
 test "the forecast changes with the weather in mid-stretch, and the piece doesn't" {
   var scene = Scene()
-  for part in [Part.left_fence, :right_fence, :clock, :door] {
-    stretch(edit scene, part, 220)
-    expect scene.let_go() is not none
-  }
-
+  for turn in takeoff { take_turn(edit scene, turn) }
   scene.advance(3000)
   expect gauges(scene) == "22 m, 126%, 1° left"
-  stretch(edit scene, :tree, 88)
+  stretch_part(edit scene, :tree, 88)
   held = scene.held_piece()
   expect scene.forecast().map(shown) == "148%, 11° left"
   scene.advance(4000)
@@ -218,7 +214,7 @@ test "left alone anywhere, the school goes one way and stops" (
     if size < 20 {
       if scene.fleet.tube.flown.get(Int(size) % 6)?.knot is some(knot) { scene.reel(knot) }
     } else if scene.pinch_part(part) {
-      stretch(edit scene, part, size)
+      stretch_part(edit scene, part, size)
       _ = scene.let_go()
     }
 

@@ -1,32 +1,26 @@
-import ./helpers { is_inside }
+import ./helpers { down, fling, is_inside, pull_by, stretch }
 
 const left_wall = Point { x: -200.0, y: -100.0 }
 const right_wall = Point { x: 200.0, y: -100.0 }
 
-// Pinches a point of the blueprint, wherever that is now, and pulls it straight down.
-fn stretch(edit scene: Scene, at: Point, distance: F64) {
-  hand = scene.posture().place(at)
-  scene.pinch(scene.link_near(hand, 10.0) else panic("there's no tube there"), hand)
-  scene.pull_to(hand + point(0.0, distance))
-}
-
-fn fling(edit scene: Scene, at: Point, distance: F64) -> Int {
-  stretch(edit scene, at, distance)
-  scene.let_go()?.size() else 0
+// The link at a point of the blueprint.
+fn link_at(at: Point) -> Int {
+  Scene().link_near(at, 10.0) else panic("there's no tube there")
 }
 
 fn all_joints(scene: Scene) -> List<Point> { scene.posture().joints(0, schoolhouse.links.size) }
 
 test "a longer stretch makes a larger kite, up to a limit, and a slack one makes none" {
-  (distance, links) = each((23.0, 0), (25.0, 20), (150.0, 120), (90_000.0, 220))
+  (distance, links) = each((23.0, 0), (24.0, 19), (25.0, 20), (150.0, 120), (90_000.0, 220))
   var scene = Scene()
-  expect fling(edit scene, left_wall, distance) == links
+  stretch(edit scene, link_at(left_wall), down(distance))
+  expect (scene.let_go()?.size() else 0) == links
   expect scene.grip is none
 }
 
 test "a stretched piece reaches the hand, and stays joined to the building at both ends" {
   var scene = Scene()
-  stretch(edit scene, left_wall, 150.0)
+  stretch(edit scene, link_at(left_wall), down(150.0))
   (some(held), some(piece)) = (scene.grip, scene.held_piece()) else panic("nothing is held")
   joints = held.stretch(piece, scene.posture())
   expect joints[0].distance_to(scene.posture().joint(piece.from)) < 0.001
@@ -36,7 +30,7 @@ test "a stretched piece reaches the hand, and stays joined to the building at bo
 
 test "a kite on the left wall lifts it as forecast, and one on the right levels it" {
   var scene = Scene()
-  stretch(edit scene, left_wall, 150.0)
+  stretch(edit scene, link_at(left_wall), down(150.0))
   forecast = scene.forecast()
   _ = scene.let_go()
   scene.advance(3000)
@@ -45,20 +39,21 @@ test "a kite on the left wall lifts it as forecast, and one on the right levels 
   expect all_joints(scene).all(joint => joint.y <= 0.0)
   expect scene.classroom.children.all(child => child.place > 0)
 
-  expect fling(edit scene, right_wall, 150.0) == 120
+  fling(edit scene, link_at(right_wall), down(150.0))
+  expect scene.fleet.kites[1].piece.size() == 120
   scene.advance(3000)
   expect scene.angle() == 0.0
 }
 
 test "a quick second pinch takes the tube, and not the kite that's just leaving" {
   var scene = Scene()
-  _ = fling(edit scene, point(-100.0, -268.0), 88.0)
+  fling(edit scene, link_at(point(-100.0, -268.0)), down(88.0))
   expect scene.target_at(point(-100.0, -180.0), 20.0) is some(:link(_))
 }
 
 test "a finger can pick out a small kite that flies just over the spire" {
   var scene = Scene()
-  _ = fling(edit scene, point(0.0, -282.0), 30.0)
+  fling(edit scene, link_at(point(0.0, -282.0)), down(30.0))
   scene.advance(3000)
   expect scene.target_at(point(0.0, -560.0), 170.0) is some(:kite(_))
   expect scene.target_at(point(0.0, -420.0), 170.0) is some(:link(_))
@@ -68,9 +63,10 @@ test "a click on a kite's edge or its tail finds that kite, and not its neighbor
   var scene = Scene()
   scene.sky.camera = Camera { width: 800.0, height: 800.0 }
   for at in geometry.line([(-278, -56), (278, -56), (0, -282), (0, -110)]) {
-    expect fling(edit scene, at, 300.0) == 220
+    fling(edit scene, link_at(at), down(300.0))
   }
 
+  expect scene.fleet.kites.all(kite => kite.piece.size() == 220)
   scene.advance(4000)
   diamond = scene.fleet.kites[0]
   joints = diamond.joints(scene.sky, diamond.throw.joints)
@@ -83,8 +79,7 @@ test "pinching part by part, as the keys do, can fling the whole tube" {
   var scene = Scene()
   for turn in 0..20 * Part.all.size {
     if not scene.pinch_part(Part.all[turn % Part.all.size]) { continue }
-    start = scene.grip?.start else panic("nothing is held")
-    scene.pull_to(start + point(0.0, 55.0))
+    pull_by(edit scene, down(55.0))
     expect scene.let_go() is not none
   }
 
@@ -135,14 +130,6 @@ test "after any play, reeling everything in puts every joint back" (moves: List<
   for i, joint in all_joints(scene) { expect joint.distance_to(schoolhouse.joints[i]) < 0.001 }
 }
 
-// Pinches a link where it's drawn, pulls it straight down, and lets go.
-fn fling_link(edit scene: Scene, link: Int, distance: F64) {
-  hand = scene.posture().joint(link)
-  scene.pinch(link, hand)
-  scene.pull_to(hand + point(0.0, distance))
-  expect scene.let_go() is not none
-}
-
 // The steepest that the school is drawn while some time passes, in degrees.
 fn steepest_during(edit scene: Scene, ms: Int) -> F64 {
   var steepest = 0.0
@@ -156,7 +143,7 @@ fn steepest_during(edit scene: Scene, ms: Int) -> F64 {
 
 test "a full fling from the flagpole never draws the school past 18 degrees" {
   var scene = Scene()
-  fling_link(edit scene, 60, 300.0)
+  fling(edit scene, 60, down(300.0))
   expect 17.9 < steepest_during(edit scene, 3000) < 18.001
 }
 
@@ -164,7 +151,7 @@ test "nor does flinging and reeling from each end in time with the rocking" {
   var scene = Scene()
   for turn in 0..12 {
     scene.reel_all()
-    fling_link(edit scene, if turn % 2 == 0 { 60 } else { 1730 }, 300.0)
+    fling(edit scene, if turn % 2 == 0 { 60 } else { 1730 }, down(300.0))
     expect steepest_during(edit scene, 700) < 18.001
     expect steepest_during(edit scene, 700) < 18.001
   }
@@ -172,10 +159,10 @@ test "nor does flinging and reeling from each end in time with the rocking" {
 
 test "no child slides left while the floor is still drawn low on the right" {
   var scene = Scene()
-  fling_link(edit scene, 60, 100.0)
+  fling(edit scene, 60, down(100.0))
   scene.advance(6000)
   piled = copy scene.classroom
-  fling_link(edit scene, 1730, 150.0)
+  fling(edit scene, 1730, down(150.0))
   expect scene.balance.tilt < -300
 
   // It swings through level just after 280 ms.
@@ -191,7 +178,7 @@ test "no child slides left while the floor is still drawn low on the right" {
 
 test "a press on a crooked school pinches the link that's drawn there, and never a missing one" {
   var scene = Scene()
-  fling_link(edit scene, 60, 300.0)
+  fling(edit scene, 60, down(300.0))
   scene.advance(400)
   for link in 0..schoolhouse.links.size by 23 {
     found = scene.target_at(scene.posture().joint(link), 1.0)
@@ -201,8 +188,8 @@ test "a press on a crooked school pinches the link that's drawn there, and never
 
 test "reeling the middle of three kites leaves the school as if it had never been flung" {
   var scene = Scene(), without = Scene()
-  for link in [60, 900, 1730] { fling_link(edit scene, link, 100.0) }
-  for link in [60, 1730] { fling_link(edit without, link, 100.0) }
+  for link in [60, 900, 1730] { fling(edit scene, link, down(100.0)) }
+  for link in [60, 1730] { fling(edit without, link, down(100.0)) }
   scene.reel(900)
   for ms in [250, 0, 449] { scene.advance(ms) }
   expect scene.fleet.kites.size == 3
@@ -223,14 +210,13 @@ test "after any play, the school is soon drawn straight and at its tilt" (moves:
 
 test "the first of three kites, or all of them, fly again to the same balance in a gale" {
   var scene = Scene()
-  for link in [60, 900, 1730] { fling_link(edit scene, link, 100.0) }
+  for link in [60, 900, 1730] { fling(edit scene, link, down(100.0)) }
   expect scene.flies_again_alike(each(some(60), none), [250, 450], Weather { wind: :gale(:left) })
 }
 
 test "a wall that's put back twangs to both sides" {
   var scene = Scene()
-  scene.pinch(scene.link_near(left_wall, 10.0) else panic("there's no wall"), left_wall)
-  scene.pull_to(left_wall - point(200.0, 0.0))
+  stretch(edit scene, link_at(left_wall), point(-200.0, 0.0))
   scene.drop_grip()
   expect scene.posture().place(left_wall).x.is_near(-226.0, 0.1)
 
@@ -241,7 +227,7 @@ test "a wall that's put back twangs to both sides" {
 
 test "a kite starts as the piece in the hand, and ends joint for joint in its own gap" {
   var scene = Scene()
-  stretch(edit scene, left_wall, 150.0)
+  stretch(edit scene, link_at(left_wall), down(150.0))
   (some(held), some(piece)) = (scene.grip, scene.held_piece()) else panic("nothing is held")
   in_hand = held.stretch(piece, scene.posture())
   home = schoolhouse.joints[piece.from..=piece.to]
@@ -264,7 +250,7 @@ fn four_kites(camera: Camera, distance: F64) -> Scene {
   scene.sky.camera = camera
   for part in [Part.left_fence, :right_fence, :clock, :door] {
     expect scene.pinch_part(part)
-    fling_link(edit scene, scene.grip?.knot else panic("nothing is held"), distance)
+    fling(edit scene, scene.grip?.knot else panic("nothing is held"), down(distance))
   }
 
   scene
@@ -305,7 +291,7 @@ fn crowded_sky(flings: Flings) -> Scene {
   scene.sky.camera = Camera { width: 800.0, height: 800.0 }
   for (choice, slack) in flings {
     link = Int(choice) * 37 % schoolhouse.links.size
-    if scene.fleet.tube.is_standing(link) { fling_link(edit scene, link, 280.0 - F64(slack)) }
+    if scene.fleet.tube.is_standing(link) { fling(edit scene, link, down(280.0 - F64(slack))) }
   }
 
   scene.advance(3000)
