@@ -1,9 +1,10 @@
 // "Fly it again", as it's played on the page.
 import test_tabs { BrowserTab, css, wait }
 import ./helpers {
-  fly, has_kites, open_school, readings, stretch, stretch_by_keys, take_turn, taken_off,
+  advice_on, altitude, fly, has_kites, ledger, open_school, readings, small_window, stretch,
+  stretch_by_keys, take_off, take_turn,
 }
-import ./world/helpers as world_helpers { Turn }
+import ./world/helpers as world { Turn }
 
 with test_tabs
 
@@ -81,7 +82,7 @@ test "a fling of the kite's own tube takes it off offer" {
   tab = left_fence_reeled_home()
   take_turn(tab, :fling(:left_fence, 1))
   tab.press("f")
-  expect tab.is_disabled(again) and tab.texts(css(".ledger dd")) == ["173.0 m", "4.4 m"]
+  expect tab.is_disabled(again) and ledger(tab) == ["173.0 m", "4.4 m"]
 }
 
 test "a piece that the keys or the mouse are stretching springs back, and makes no kite" {
@@ -96,7 +97,7 @@ test "a piece that the keys or the mouse are stretching springs back, and makes 
 
   // The keys are free at once, and the hand has nothing to let go of.
   tab.press("right")
-  expect tab.has_text(css(".advice"), "Now stretch")
+  expect advice_on(tab).contains("Now stretch")
   if is_by_mouse { tab.pointer_up() } else { tab.press("up") }
   expect has_kites(tab, "1 kite") and readings(tab) == left_fence_flies
 }
@@ -105,7 +106,7 @@ test "a kite that the keys chose and reeled isn't still chosen when it flies aga
   set_time_limit(120s)
   tab = left_fence_reeled_home()
   tab.press("f")
-  expect tab.has_text(css(".advice"), "Whee, it's crooked!")
+  expect advice_on(tab).contains("Whee, it's crooked!")
 }
 
 test "the help explains the button and lists its key" {
@@ -117,7 +118,8 @@ test "the help explains the button and lists its key" {
 
 test "a fleet that floated down after a stray R flies back to the same height" {
   set_time_limit(240s)
-  tab = taken_off()
+  tab = open_school(size: small_window)
+  take_off(tab)
   expect readings(tab) == "142%, 11° right, 80 m, 88.0 m"
   fly(tab, [:reel_all])
   expect readings(tab) == nothing_flies
@@ -127,9 +129,10 @@ test "a fleet that floated down after a stray R flies back to the same height" {
 
 test "kites fly again in the weather that the school is in now, even on the next morning" {
   set_time_limit(240s)
-  tab = taken_off()
+  tab = open_school(size: small_window)
+  take_off(tab)
   fly(tab, [:fling(:tree, 2), :fling(:word, 5), :fling(:left_window, 5)])
-  expect tab.texts(css(".altitude")) == ["240 m"]
+  expect altitude(tab) == "240 m"
   fly(tab, [:reel(:tree)])
   expect readings(tab) == "276%, 10° right, 320 m, 132.0 m"
   fly(tab, [:fly_again])
@@ -141,10 +144,9 @@ test "kites fly again in the weather that the school is in now, even on the next
   expect has_kites(tab, "7 kites") and readings(tab) == "447%, 18° left, 80 m, 140.8 m"
 }
 
-fn advice(tab: BrowserTab) -> Text { tab.texts(css(".advice"))[0] }
-
 fn landed_after_takeoff() -> BrowserTab {
-  tab = taken_off()
+  tab = open_school(size: small_window)
+  take_off(tab)
   fly(tab, [:reel_all])
   tab
 }
@@ -153,17 +155,18 @@ test "a stretch warns of the kite whose tube it would take, and putting it back 
   set_time_limit(240s)
   tab = landed_after_takeoff()
   stretch_by_keys(tab, :tree, 2)
-  expect advice(tab) == "Let go to fling the tree! It takes tube from 1 kite that could fly again."
+  expect advice_on(tab)
+    == "Let go to fling the tree! It takes tube from 1 kite that could fly again."
   tab.press("escape")
   tab.press("f")
-  expect has_kites(tab, "4 kites") and advice(tab) == "Light and level. It's tearing loose!"
+  expect has_kites(tab, "4 kites") and advice_on(tab) == "Light and level. It's tearing loose!"
 }
 
 test "a stretch that takes no tube from the kite on offer has no warning" {
   set_time_limit(120s)
   tab = left_fence_reeled_home()
   stretch_by_keys(tab, :tree, 2)
-  expect advice(tab) == "Let go to fling the tree!"
+  expect advice_on(tab) == "Let go to fling the tree!"
 }
 
 test "the advice says for a while that a kite stayed home" {
@@ -172,10 +175,10 @@ test "the advice says for a while that a kite stayed home" {
   take_turn(tab, :fling(:tree, 2))
   tab.press("f")
   expect has_kites(tab, "4 kites") and readings(tab) == "98%, 9° right, 0 m, 74.8 m"
-  expect advice(tab) == "1 kite stayed home, since its tube is in another."
+  expect advice_on(tab) == "1 kite stayed home, since its tube is in another."
   wait(3500ms)
-  expect advice(tab) == "1 kite stayed home, since its tube is in another."
+  expect advice_on(tab) == "1 kite stayed home, since its tube is in another."
   wait(1500ms)
-  expect advice(tab)
+  expect advice_on(tab)
     == "Whee, it's crooked! Fling from the right, or reel in a kite tied on the left."
 }

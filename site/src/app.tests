@@ -1,12 +1,12 @@
 import test_tabs { BrowserTab, TestColor, css, wait }
 import ./helpers {
-  color_at, fling, fly, has_kites, is_lit, open_school, point_at, screen_x, screen_y, stage,
-  stretch, take_turn,
+  altitude, brightness, color_at, color_near, fling, fly, has_kites, is_lit, ledger, open_school,
+  point_at, screen_x, screen_y, stage, stretch, take_turn,
 }
 import ./world/blueprint { schoolhouse }
 import ./world/camera { Camera }
 import ./world/geometry { Point, point }
-import ./world/helpers as world_helpers { takeoff, ways_up }
+import ./world/helpers as world { takeoff, ways_up }
 import ./world/scene as scenes { Scene }
 import ./world/sky { Sky }
 
@@ -47,10 +47,10 @@ test "a click or a tap on a kite reels in that one, and leaves the others" {
   fling(tab, 200, -100, 150)
   tab.resize(300, 1250)
   wait(4s)
-  expect tab.texts(css(".ledger dd")) == ["153.4 m", "24.0 m"]
+  expect ledger(tab) == ["153.4 m", "24.0 m"]
   if is_touch { tab.tap(stage()) } else { tab.click(stage()) }
   wait(1s)
-  expect tab.texts(css(".ledger dd")) == ["157.4 m", "20.0 m"]
+  expect ledger(tab) == ["157.4 m", "20.0 m"]
 }
 
 test "a kite on the left wall is drawn lifting the left side" {
@@ -137,10 +137,7 @@ test "a piece that's let go over the street doesn't vanish into it" {
 // Those of the joints that aren't painted as neon. Every hue of it has one channel at full
 // strength, which its reflection hasn't.
 fn unlit(tab: BrowserTab, joints: [Point]) -> List<Point> {
-  joints.filter(at => {
-    color = color_at(tab, at.x.round().to_int_clamped(), at.y.round().to_int_clamped())
-    max(color.r, max(color.g, color.b)) <= 215
-  })
+  joints.filter(at => brightness(color_near(tab, at)) <= 215)
 }
 
 test "whichever way it's pulled, the tube is painted wherever the scene has it" {
@@ -183,17 +180,17 @@ test "a balanced fleet flies the school to the sunrise, and reeling it in lands 
 
   // With 126% of the lift that it needs, it climbs at 18.6 meters a second once it's loose.
   wait(5s)
-  expect tab.texts(css(".altitude")) == ["59 m"] and not tab.is_visible("School's out!")
+  expect altitude(tab) == "59 m" and not tab.is_visible("School's out!")
   expect not is_lit(tab, -250, -330)
   wait(2s)
   fly(tab, ways_up[0])
-  expect tab.texts(css(".altitude")) == ["400 m"] and tab.is_visible("School's out!")
+  expect altitude(tab) == "400 m" and tab.is_visible("School's out!")
   expect is_lit(tab, -250, -330)
   expect tab.attribute(css(".height .filled"), "style") == "width: 100%;"
 
   tab.click("Reel all in")
   wait(11s)
-  expect tab.texts(css(".altitude")) == ["0 m"] and tab.is_visible("The Schoolhouse Takes Off")
+  expect altitude(tab) == "0 m" and tab.is_visible("The Schoolhouse Takes Off")
   expect is_lit(tab, -30, -312) and not is_lit(tab, -250, -330)
   expect tab.is_visible("Five in the morning, on day 2 of summer.")
   tab.reload()

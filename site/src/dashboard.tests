@@ -1,14 +1,12 @@
 import test_tabs { BrowserTab, css, wait }
 import ./helpers {
-  fling, fly, open_school, point_at, stretch, stretch_by_keys, take_turn, wait_for_stop,
+  advice_on, altitude, fling, fly, gauges, ledger, open_school, point_at, small_window, stretch,
+  stretch_by_keys, take_off, take_turn,
 }
 import ./world/camera { Camera }
-import ./world/helpers as world_helpers { takeoff, ways_up }
+import ./world/helpers as world { takeoff, ways_up }
 
 with test_tabs
-
-fn gauges(tab: BrowserTab) -> List<Text> { tab.texts(css(".reading")) }
-fn ledger(tab: BrowserTab) -> List<Text> { tab.texts(css(".ledger dd")) }
 
 test "the gauges forecast a fling, and the tube adds up before and after it" {
   tab = open_school()
@@ -38,19 +36,19 @@ test "the gauges count the weather, and the lift above shows for as long as the 
   stretch_by_keys(tab, :tree, 2)
   expect gauges(tab) == ["148%", "11° left"]
   wait(4s)
-  expect gauges(tab) == ["165%", "1° right"] and tab.texts(css(".altitude")) == ["80 m"]
+  expect gauges(tab) == ["165%", "1° right"] and altitude(tab) == "80 m"
   tab.press("escape")
-  expect gauges(tab) == ["142%", "11° right"] and tab.has_text(css(".advice"), "left breeze")
+  expect gauges(tab) == ["142%", "11° right"] and advice_on(tab).contains("left breeze")
   expect tab.count(css(".above")) == 0
 
   fly(tab, [:fling(:tree, 2)])
-  expect gauges(tab) == ["165%", "1° right"] and tab.texts(css(".altitude")) == ["159 m"]
+  expect gauges(tab) == ["165%", "1° right"] and altitude(tab) == "159 m"
   expect tab.texts(css(".above")) == ["Lift in the downpour above: 77%"]
   stretch_by_keys(tab, :word, 5)
   expect tab.texts(css(".above.ready")) == ["Lift in the downpour above: 103%"]
   tab.press("up")
   wait(1s)
-  expect gauges(tab) == ["103%", "10° left"] and tab.texts(css(".altitude")) == ["160 m"]
+  expect gauges(tab) == ["103%", "10° left"] and altitude(tab) == "160 m"
   expect tab.count(css(".above")) == 0
 }
 
@@ -117,11 +115,6 @@ test "the dashboard fits on both sides of each width at which the buttons change
 
 fn outlook(tab: BrowserTab) -> Text { tab.texts(css(".morning, .layer dd")).join(", ") }
 
-fn take_off(tab: BrowserTab) {
-  for turn in takeoff { take_turn(tab, turn) }
-  wait_for_stop(tab)
-}
-
 test "the keys fly all three mornings, and the dashboard shows each one's weather" {
   set_time_limit(10m)
   tab = open_school()
@@ -139,8 +132,7 @@ test "the keys fly all three mornings, and the dashboard shows each one's weathe
   ]
   days = ["the first day", "day 2", "day 3"]
   for i, (layers, first_stop) in mornings {
-    // A small window is quicker to paint.
-    tab.resize(320, 320)
+    tab.resize(small_window.0, small_window.1)
     expect outlook(tab) == layers and ledger(tab) == ["177.4 m", "0.0 m"]
     expect tab.texts(css(".banner p")) == ["Five in the morning, on {days[i]} of summer."]
     take_off(tab)

@@ -1,25 +1,21 @@
-// The page tests use a window in which a drawing unit is half a pixel, and give places in units.
+// What the page tests share. They give places in drawing units, which are half a pixel each in the
+// usual window.
 import test_tabs { BrowserTab, TestColor, css, open_blank_tab, wait }
 import ./world/blueprint { Part }
+import ./world/geometry { Point }
 import ./world/helpers { Turn, takeoff }
 
 pub fn stage() -> Text { css("canvas") }
 
-pub fn open_school() -> BrowserTab {
-  tab = open_blank_tab()
-  tab.resize(800, 460)
-  tab.set_frame_rate(4)
-  tab.visit("/")
-  wait(1s)
-  tab
-}
+// This is quicker to paint than the usual window.
+pub const small_window = (320, 320)
 
-// With less motion from the start, the scenery is the same in every frame.
-pub fn open_still_school() -> BrowserTab {
+// A still school has less motion from the start, so the scenery is the same in every frame.
+pub fn open_school(size: (Int, Int) = (800, 460), is_still: Bool = false) -> BrowserTab {
   tab = open_blank_tab()
-  tab.resize(800, 460)
+  tab.resize(size.0, size.1)
   tab.set_frame_rate(4)
-  tab.set_reduced_motion(true)
+  tab.set_reduced_motion(is_still)
   tab.visit("/")
   wait(1s)
   tab
@@ -33,6 +29,12 @@ pub fn point_at(tab: BrowserTab, x: Int, y: Int) { tab.point_at(stage(), screen_
 pub fn color_at(tab: BrowserTab, x: Int, y: Int) -> TestColor {
   tab.color_at(stage(), screen_x(x), screen_y(y))
 }
+
+pub fn color_near(tab: BrowserTab, at: Point) -> TestColor {
+  color_at(tab, at.x.round().to_int_clamped(), at.y.round().to_int_clamped())
+}
+
+pub fn brightness(color: TestColor) -> Int { max(color.r, max(color.g, color.b)) }
 
 pub fn is_lit(tab: BrowserTab, x: Int, y: Int) -> Bool {
   color = color_at(tab, x, y)
@@ -89,9 +91,9 @@ pub fn take_turn(tab: BrowserTab, turn: Turn) {
 pub fn wait_for_stop(tab: BrowserTab) {
   wait(1s)
   loop {
-    before = tab.texts(css(".altitude"))
+    before = altitude(tab)
     wait(1s)
-    if tab.texts(css(".altitude")) == before { return }
+    if altitude(tab) == before { return }
   }
 }
 
@@ -102,16 +104,27 @@ pub fn fly(tab: BrowserTab, turns: [Turn]) {
   }
 }
 
-// A small window is quicker to paint.
-pub fn taken_off() -> BrowserTab {
-  tab = open_school()
-  tab.resize(320, 320)
+pub fn take_off(tab: BrowserTab) {
   for turn in takeoff { take_turn(tab, turn) }
   wait_for_stop(tab)
-  tab
 }
+
+pub fn advice_on(tab: BrowserTab) -> Text { only_text(tab, ".advice") }
+
+// The lift and the tilt.
+pub fn gauges(tab: BrowserTab) -> List<Text> { tab.texts(css(".reading")) }
+
+pub fn altitude(tab: BrowserTab) -> Text { only_text(tab, ".altitude") }
+
+// The tube that's in the school, and the tube that's flying.
+pub fn ledger(tab: BrowserTab) -> List<Text> { tab.texts(css(".ledger dd")) }
 
 // The lift, the tilt, the height, and the tube that's flying.
 pub fn readings(tab: BrowserTab) -> Text {
-  tab.texts(css(".reading, .altitude, .ledger dd:last-child")).join(", ")
+  "{gauges(tab).join(", ")}, {altitude(tab)}, {ledger(tab)[1]}"
+}
+
+fn only_text(tab: BrowserTab, selector: Str) -> Text {
+  [text] = tab.texts(css(selector)) else panic("there isn't just one {selector}")
+  text
 }

@@ -1,6 +1,7 @@
 import test_tabs { BrowserTab, css, wait }
 import ./helpers {
-  color_at, fling, has_kites, is_lit, open_school, stretch, stretch_by_keys, take_turn,
+  advice_on, color_near, fling, has_kites, is_lit, ledger, open_school, stretch, stretch_by_keys,
+  take_turn,
 }
 import ./world/blueprint { Part }
 import ./world/helpers as world
@@ -17,7 +18,7 @@ test "the arrow keys pinch, stretch and fling, and skip a part that has gone" {
   tab.press("right")
   expect tab.is_visible("Now stretch the clock…")
   press_all(tab, "down down down up")
-  expect tab.texts(css(".ledger dd")) == ["164.2 m", "13.2 m"]
+  expect ledger(tab) == ["164.2 m", "13.2 m"]
   press_all(tab, "left right")
   expect tab.is_visible("Now stretch the door…")
 }
@@ -52,7 +53,7 @@ test "as the school tips or takes off, the keys' ring stays the same way from it
     wait(750ms)
     scene.advance(750)
     ring = scene.posture().joint(held.knot) + held.pull()
-    color = color_at(tab, ring.x.round().to_int_clamped(), ring.y.round().to_int_clamped())
+    color = color_near(tab, ring)
     expect (color.r, color.g, color.b) == (255, 255, 255)
   }
 
@@ -66,7 +67,7 @@ test "Backspace, pressed twice in a hurry, reels in the two newest kites" {
   fling(tab, 200, -100, 150)
   press_all(tab, "backspace backspace")
   wait(1s)
-  expect tab.texts(css(".ledger dd")) == ["173.4 m", "4.0 m"]
+  expect ledger(tab) == ["173.4 m", "4.0 m"]
   press_all(tab, "r r backspace up")
   wait(1s)
   expect has_kites(tab, "0 kites")
@@ -76,10 +77,10 @@ test "the keys can reel in an older kite, as the advice says to, and keep the ne
   tab = open_school()
   fling(tab, -200, -100, 150)
   fling(tab, 0, -282, 50)
-  expect tab.has_text(css(".advice"), "reel in a kite tied on the left")
+  expect advice_on(tab).contains("reel in a kite tied on the left")
   press_all(tab, "shift+right backspace")
   wait(1s)
-  expect tab.texts(css(".ledger dd")) == ["173.4 m", "4.0 m"]
+  expect ledger(tab) == ["173.4 m", "4.0 m"]
 }
 
 test "the keys go round every kite from left to right, and reel in just the one that's named" {
@@ -94,19 +95,19 @@ test "the keys go round every kite from left to right, and reel in just the one 
   // The left window comes last along the tube, and was flung second.
   kites = [("the left window", "16.0 m"), ("the clock", "20.0 m"), ("the right wall", "12.0 m")]
   (part, others) = kites[(if key == "shift+right" { presses - 1 } else { -presses }).floor_mod(3)]
-  expect tab.texts(css(".advice")) == ["Press Backspace to reel this kite back into {part}."]
+  expect advice_on(tab) == "Press Backspace to reel this kite back into {part}."
   tab.press("backspace")
   wait(1s)
-  expect tab.texts(css(".ledger dd"))[1] == others
+  expect ledger(tab)[1] == others
 }
 
 test "a chosen kite is forgotten once the keys do something else" {
   set_time_limit(120s)
   tab = open_school()
   press_all(tab, "shift+left right down up shift+left")
-  expect tab.has_text(css(".advice"), "Press Backspace")
+  expect advice_on(tab).contains("Press Backspace")
   press_all(tab, each("escape", "backspace", "r", "right down up"))
-  expect not tab.has_text(css(".advice"), "Press Backspace")
+  expect not advice_on(tab).contains("Press Backspace")
 }
 
 test "the arrows leave the mouse's piece alone, but Escape puts it back" {

@@ -1,7 +1,10 @@
 // One press reels in one kite, however long it's held or however often it bounces.
-import test_tabs { BrowserTab, css, open_blank_tab, wait }
-import ./helpers { fly, has_kites, open_still_school, readings, stage, take_turn, taken_off }
-import ./world/helpers as world_helpers { takeoff, ways_up }
+import test_tabs { BrowserTab, css, wait }
+import ./helpers {
+  advice_on, fly, has_kites, ledger, open_school, readings, small_window, stage, take_off,
+  take_turn,
+}
+import ./world/helpers as world { takeoff, ways_up }
 
 with test_tabs
 
@@ -17,7 +20,8 @@ fn hold(tab: BrowserTab, key: Str, repeats: Int, gap: Duration) {
 
 test "a held Backspace reels in one kite, and two quick presses reel in two" {
   set_time_limit(240s)
-  tab = taken_off()
+  tab = open_school(size: small_window)
+  take_off(tab)
   hold(tab, "backspace", 3, 0ms)
   wait(8s)
   expect readings(tab) == "81%, 3° right, 0 m, 66.0 m"
@@ -29,33 +33,19 @@ test "a held Backspace reels in one kite, and two quick presses reel in two" {
   expect has_kites(tab, "2 kites")
 }
 
-// Seven kites hold still, and the left window's overlaps the left fence's at (190, 110).
-fn crowded_sky() -> BrowserTab {
-  tab = open_blank_tab()
-  tab.set_frame_rate(4)
-  tab.set_reduced_motion(true)
-  tab.visit("/")
-  wait(1s)
-  for turn in takeoff + ways_up[0][..3] { take_turn(tab, turn) }
-  wait(4s)
-  tab
-}
-
 test "a double click where two kites overlap reels in one, which F brings back" {
   set_time_limit(240s)
-  tab = crowded_sky()
+  tab = open_school(size: (1280, 800), is_still: true)
+  for turn in takeoff + ways_up[0][..3] { take_turn(tab, turn) }
+  wait(4s)
+
+  // Of these seven kites, the left window's overlaps the left fence's here.
   tab.point_at(stage(), 190.0, 110.0)
   tab.double_click(stage())
   wait(1s)
   expect has_kites(tab, "6 kites")
   tab.press("f")
-  expect has_kites(tab, "7 kites") and tab.texts(css(".ledger dd"))[1] == "140.8 m"
-}
-
-fn open_small_school() -> BrowserTab {
-  tab = open_still_school()
-  tab.resize(320, 320)
-  tab
+  expect has_kites(tab, "7 kites") and ledger(tab)[1] == "140.8 m"
 }
 
 // In a small window, thirty kites crowd so that several are in reach of one press.
@@ -69,25 +59,25 @@ fn heap_up_kites(tab: BrowserTab) {
 
 test "however long Backspace is held, F undoes it" {
   set_time_limit(240s)
-  tab = open_small_school()
+  tab = open_school(size: small_window, is_still: true)
   heap_up_kites(tab)
-  before = tab.texts(css(".ledger dd"))
+  before = ledger(tab)
   for (repeats, gap) in [(0, 0ms), (1, 500ms), (30, 30ms), (3, 1s)] {
     hold(tab, "backspace", repeats, gap)
     wait(1s)
     expect has_kites(tab, "29 kites")
     tab.press("f")
-    expect tab.texts(css(".ledger dd")) == before
+    expect ledger(tab) == before
   }
 }
 
 test "a held arrow repeats" {
-  tab = open_small_school()
+  tab = open_school(size: small_window, is_still: true)
   hold(tab, "right", 1, 0ms)
   expect tab.is_visible("Now stretch the door…")
   hold(tab, "down", 2, 0ms)
   tab.press("up")
-  expect tab.texts(css(".ledger dd"))[1] == "13.2 m"
+  expect ledger(tab)[1] == "13.2 m"
 }
 
 // Each press comes so long after the one before, and so many pixels right of and below one spot.
@@ -109,7 +99,7 @@ const bursts = [
 
 fn press_kite(tab: BrowserTab, x: F64, y: F64, is_touch: Bool) {
   tab.point_at(stage(), x, y)
-  expect tab.has_text(css(".advice"), "Click to reel this kite")
+  expect advice_on(tab).contains("Click to reel this kite")
   if is_touch {
     tab.finger_down(stage(), x, y)
     tab.finger_up()
@@ -122,7 +112,7 @@ fn press_kite(tab: BrowserTab, x: F64, y: F64, is_touch: Bool) {
 test "a press on a kite reels it in, unless another did within half a second and 20 px" {
   set_time_limit(240s)
   is_touch = each(false, true)
-  tab = open_small_school()
+  tab = open_school(size: small_window, is_still: true)
   for burst in bursts {
     heap_up_kites(tab)
     for (delay, right, down) in burst.presses {
