@@ -143,42 +143,3 @@ test "kites fly again in the weather that the school is in now, even on the next
   fly(tab, [:fly_again])
   expect has_kites(tab, "7 kites") and readings(tab) == "447%, 18° left, 80 m, 140.8 m"
 }
-
-fn landed_after_takeoff() -> BrowserTab {
-  tab = open_school(size: small_window)
-  take_off(tab)
-  fly(tab, [:reel_all])
-  tab
-}
-
-test "a stretch warns of the kite whose tube it would take, and putting it back costs none" {
-  set_time_limit(240s)
-  tab = landed_after_takeoff()
-  stretch_by_keys(tab, :tree, 2)
-  expect advice_on(tab)
-    == "Let go to fling the tree! It takes tube from 1 kite that could fly again."
-  tab.press("escape")
-  tab.press("f")
-  expect has_kites(tab, "4 kites") and advice_on(tab) == "Light and level. It's tearing loose!"
-}
-
-test "a stretch that takes no tube from the kite on offer has no warning" {
-  set_time_limit(120s)
-  tab = left_fence_reeled_home()
-  stretch_by_keys(tab, :tree, 2)
-  expect advice_on(tab) == "Let go to fling the tree!"
-}
-
-test "the advice says for a while that a kite stayed home" {
-  set_time_limit(240s)
-  tab = landed_after_takeoff()
-  take_turn(tab, :fling(:tree, 2))
-  tab.press("f")
-  expect has_kites(tab, "4 kites") and readings(tab) == "98%, 9° right, 0 m, 74.8 m"
-  expect advice_on(tab) == "1 kite stayed home, since its tube is in another."
-  wait(3500ms)
-  expect advice_on(tab) == "1 kite stayed home, since its tube is in another."
-  wait(1500ms)
-  expect advice_on(tab)
-    == "Whee, it's crooked! Fling from the right, or reel in a kite tied on the left."
-}

@@ -52,17 +52,6 @@ test "the gauges count the weather, and the lift above shows for as long as the 
   expect tab.count(css(".above")) == 0
 }
 
-test "doing as the advice says levels the school" {
-  tab = open_school()
-  fling(tab, 200, -100, 150)
-  expect tab.is_visible(
-    "Whee, it's crooked! Fling from the left, or reel in a kite tied on the right."
-  )
-  fling(tab, -200, -100, 150)
-  expect tab.is_visible("Level, but still too heavy. Fling more kites!")
-  expect gauges(tab) == ["23%", "0°"] and tab.texts(css(".ready dt")) == ["Tilt"]
-}
-
 test "the dashboard fits a phone" {
   tab = open_school()
   tab.resize(360, 700)

@@ -1,4 +1,12 @@
-import ./world/helpers as world { down }
+// The advice, as it's worded for a scene and as the page shows it.
+import test_tabs { BrowserTab, css, wait }
+import ./helpers {
+  advice_on, fly, gauges, has_kites, open_school, readings, small_window, stretch_by_keys, take_off,
+  take_turn,
+}
+import ./world/helpers as world { down, first_morning }
+
+expect [meters(0), meters(7), meters(1774)] == ["0.0 m", "0.7 m", "177.4 m"]
 
 test "the advice names the side that hangs low" {
   right_low = Balance { lift: 0, weight: 1, tilt: 800 }
@@ -8,7 +16,45 @@ test "the advice names the side that hangs low" {
     .contains("from the left")
 }
 
-expect [meters(0), meters(7), meters(1774)] == ["0.0 m", "0.7 m", "177.4 m"]
+test "the advice names the weather at each stop, and what to do" {
+  (left, right) = (
+    "Fling from the left, or reel in a kite tied on the right.",
+    "Fling from the right, or reel in a kite tied on the left.",
+  )
+  expect List.filled_by(5, turns => advice(first_morning(turns), none, false)) == [
+    "Too crooked to climb in the left breeze. {right}",
+    "Too heavy for the downpour above. Fling more kites!",
+    "Too crooked to climb in the downpour, without the left breeze. {left}",
+    "Too crooked to climb in the right breeze. {left}",
+    "Too crooked to climb in the calm, without the right breeze. {right}",
+  ]
+}
+
+test "a school that only a wind holds up waits under the calm" {
+  var scene = first_morning(4)
+  for piece in copy scene.fleet.tube.flown {
+    if schoolhouse.links[piece.knot].part != :door { scene.reel(piece.knot) }
+  }
+
+  // In the calm, these and the door make 660 links that pull with 1,320, against 1,614.
+  scene.advance(700)
+  world.play(edit scene, [:fling(:tower, 5), :fling(:left_wall, 1), :fling(:bell, 4)])
+  expect scene.flight.meters() == 319 and scene.phase() == :waiting
+  expect advice(scene, none, false)
+    == "Too heavy for the calm above, without the right breeze. Fling more kites!"
+  expect scene.forecast_above()?.lift_percent() == 81
+}
+
+test "doing as the advice says levels the school" with test_tabs {
+  tab = open_school()
+  helpers.fling(tab, 200, -100, 150)
+  expect tab.is_visible(
+    "Whee, it's crooked! Fling from the left, or reel in a kite tied on the right."
+  )
+  helpers.fling(tab, -200, -100, 150)
+  expect tab.is_visible("Level, but still too heavy. Fling more kites!")
+  expect gauges(tab) == ["23%", "0°"] and tab.texts(css(".ready dt")) == ["Tilt"]
+}
 
 // These links are near enough to each other that flings often want the same tube.
 type Link = Int where 0 <= it <= 510
@@ -90,4 +136,47 @@ test "kites that stay home are counted for four seconds, or until a pinch or a r
 fn news_of(scene: Scene, target: Target?) -> Text? {
   said = advice(scene, target, false)
   if said.contains("stayed home") { said } else { none }
+}
+
+fn landed_after_takeoff() -> BrowserTab {
+  tab = open_school(size: small_window)
+  take_off(tab)
+  fly(tab, [:reel_all])
+  tab
+}
+
+test "a stretch warns of the kite whose tube it would take, and putting it back costs none"
+    with test_tabs {
+  set_time_limit(240s)
+  tab = landed_after_takeoff()
+  stretch_by_keys(tab, :tree, 2)
+  expect advice_on(tab)
+    == "Let go to fling the tree! It takes tube from 1 kite that could fly again."
+  tab.press("escape")
+  tab.press("f")
+  expect has_kites(tab, "4 kites") and advice_on(tab) == "Light and level. It's tearing loose!"
+}
+
+test "a stretch that takes no tube from the kite on offer has no warning" with test_tabs {
+  set_time_limit(120s)
+  tab = open_school()
+  take_turn(tab, :fling(:left_fence, 5))
+  take_turn(tab, :reel(:left_fence))
+  wait(1s)
+  stretch_by_keys(tab, :tree, 2)
+  expect advice_on(tab) == "Let go to fling the tree!"
+}
+
+test "the advice says for a while that a kite stayed home" with test_tabs {
+  set_time_limit(240s)
+  tab = landed_after_takeoff()
+  take_turn(tab, :fling(:tree, 2))
+  tab.press("f")
+  expect has_kites(tab, "4 kites") and readings(tab) == "98%, 9° right, 0 m, 74.8 m"
+  expect advice_on(tab) == "1 kite stayed home, since its tube is in another."
+  wait(3500ms)
+  expect advice_on(tab) == "1 kite stayed home, since its tube is in another."
+  wait(1500ms)
+  expect advice_on(tab)
+    == "Whee, it's crooked! Fling from the right, or reel in a kite tied on the left."
 }

@@ -1,4 +1,6 @@
 // What the tests of the scene share. They play it directly, with no page.
+import ../rules/balance { Balance }
+import ../words
 import ./blueprint { Part, schoolhouse }
 import ./geometry { Point, point }
 import ./scene as scenes { Scene }
@@ -75,3 +77,34 @@ pub fn take_turn(edit scene: Scene, turn: Turn) {
     :fly_again => scene.fly_again()
   }
 }
+
+// Takes some turns at once, and then waits for a minute.
+pub fn play(edit scene: Scene, turns: [Turn]) {
+  for turn in turns { take_turn(edit scene, turn) }
+  scene.advance(60_000)
+}
+
+// Flies each of the mornings before this one to the top, and back.
+pub fn start_of(morning: Int) -> Scene {
+  var scene = Scene()
+  for earlier in 0..morning - 1 {
+    play(edit scene, takeoff)
+    for turn in ways_up[earlier % 3] { play(edit scene, [turn]) }
+    expect scene.phase() == :arrived and scene.flight.morning == earlier + 1
+    play(edit scene, [:reel_all])
+  }
+
+  scene
+}
+
+// The first morning, after the takeoff and so many turns of its way up.
+pub fn first_morning(turns: Int) -> Scene {
+  var scene = Scene()
+  play(edit scene, takeoff)
+  for turn in ways_up[0][..turns] { play(edit scene, [turn]) }
+  scene
+}
+
+pub fn shown(balance: Balance) -> Text { "{balance.lift_percent()}%, {words.tilt(balance)}" }
+
+pub fn gauges(scene: Scene) -> Text { "{scene.flight.meters()} m, {shown(scene.balance)}" }

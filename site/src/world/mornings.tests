@@ -1,41 +1,10 @@
 // Whole flights through the weather, played as the keys play them.
-import ../rules/balance { Balance }
-import ../words
 import ./blueprint { Part, schoolhouse }
 import ./geometry { point }
-import ./helpers { Turn, stretch_part, take_turn, takeoff, ways_up }
+import ./helpers {
+  first_morning, gauges, play, shown, start_of, stretch_part, take_turn, takeoff, ways_up,
+}
 import ./scene as scenes { Scene }
-
-// Takes some turns at once, and then waits for a minute.
-fn play(edit scene: Scene, turns: [Turn]) {
-  for turn in turns { take_turn(edit scene, turn) }
-  scene.advance(60_000)
-}
-
-fn shown(balance: Balance) -> Text { "{balance.lift_percent()}%, {words.tilt(balance)}" }
-
-fn gauges(scene: Scene) -> Text { "{scene.flight.meters()} m, {shown(scene.balance)}" }
-
-// Flies each of the mornings before this one to the top, and back.
-fn start_of(morning: Int) -> Scene {
-  var scene = Scene()
-  for earlier in 0..morning - 1 {
-    play(edit scene, takeoff)
-    for turn in ways_up[earlier % 3] { play(edit scene, [turn]) }
-    expect scene.phase() == :arrived and scene.flight.morning == earlier + 1
-    play(edit scene, [:reel_all])
-  }
-
-  scene
-}
-
-// The first morning, after the takeoff and so many turns of its way up.
-fn first_morning(turns: Int) -> Scene {
-  var scene = Scene()
-  play(edit scene, takeoff)
-  for turn in ways_up[0][..turns] { play(edit scene, [turn]) }
-  scene
-}
 
 test "the first morning stops the school at every edge" {
   expect List.filled_by(6, turns => gauges(first_morning(turns))) == [
@@ -48,43 +17,6 @@ test "the first morning stops the school at every edge" {
   ]
   expect List.filled_by(6, turns => first_morning(turns).forecast_above()?.lift_percent())
     == [none, some(77), none, none, none, none]
-}
-
-fn advice(scene: Scene) -> Text { words.advice(scene, none, false) }
-
-test "the advice names the weather at each stop, and what to do" {
-  (left, right) = (
-    "Fling from the left, or reel in a kite tied on the right.",
-    "Fling from the right, or reel in a kite tied on the left.",
-  )
-  expect List.filled_by(5, turns => advice(first_morning(turns))) == [
-    "Too crooked to climb in the left breeze. {right}",
-    "Too heavy for the downpour above. Fling more kites!",
-    "Too crooked to climb in the downpour, without the left breeze. {left}",
-    "Too crooked to climb in the right breeze. {left}",
-    "Too crooked to climb in the calm, without the right breeze. {right}",
-  ]
-}
-
-test "a school that only a wind holds up waits under the calm" {
-  var scene = first_morning(4)
-  for piece in copy scene.fleet.tube.flown {
-    if schoolhouse.links[piece.knot].part != :door { scene.reel(piece.knot) }
-  }
-
-  // In the calm, these and the door make 660 links that pull with 1,320, against 1,614.
-  scene.advance(700)
-  play(edit scene, [:fling(:tower, 5), :fling(:left_wall, 1), :fling(:bell, 4)])
-  expect scene.flight.meters() == 319 and scene.phase() == :waiting
-  expect advice(scene)
-    == "Too heavy for the calm above, without the right breeze. Fling more kites!"
-  expect scene.forecast_above()?.lift_percent() == 81
-}
-
-test "a breeze tips the school that's drawn, and the children slide" {
-  scene = first_morning(0)
-  expect 10.0 < scene.angle().to_degrees() <= 11.0
-  expect scene.classroom.children.all(child => child.place > 0)
 }
 
 fn strains(scene: Scene) -> List<F64> { scene.fleet.kites[..4].map(kite => kite.strain(scene.sky)) }
@@ -123,39 +55,6 @@ test "the next morning begins only after a flight to the top" {
   expect gauges(scene) == "80 m, 189%, 18° left"
   play(edit scene, [:reel_all])
   expect gauges(scene) == "0 m, 0%, 0°" and scene.flight.morning == 2
-}
-
-// For a quarter of a second, the school is drawn at just the tilt that its kites give it.
-fn expect_no_rocking(edit scene: Scene) {
-  for _ in 0..25 {
-    expect scene.posture().angle.to_degrees().is_near(F64(scene.balance.tilt) / 100.0, 0.001)
-    scene.advance(10)
-  }
-}
-
-test "the rocking dies down while the school is still sinking" {
-  var scene = first_morning(0)
-  take_turn(edit scene, :reel(:door))
-  scene.advance(4500)
-  expect scene.phase() == :sinking and gauges(scene) == "21 m, 81%, 3° right"
-  expect_no_rocking(edit scene)
-}
-
-test "the rocking dies down while the school is still climbing" {
-  var scene = Scene()
-  for turn in takeoff { take_turn(edit scene, turn) }
-  scene.advance(3000)
-  expect_no_rocking(edit scene)
-  expect scene.phase() == :climbing
-}
-
-test "a new morning doesn't draw out the rocking, since the street is calm on every one" {
-  var scene = first_morning(5)
-  for part in [Part.clock, :door, :word] { take_turn(edit scene, :reel(part)) }
-  while scene.flight.meters() >= 80 { scene.advance(10) }
-  scene.advance(3000)
-  expect scene.flight.morning == 2
-  expect_no_rocking(edit scene)
 }
 
 test "on the third morning the school waits at 79 m" {

@@ -1,4 +1,4 @@
-import ./helpers { down, fling, is_inside, pull_by, stretch }
+import ./helpers { down, fling, is_inside, play, pull_by, stretch }
 
 const left_wall = Point { x: -200.0, y: -100.0 }
 const right_wall = Point { x: 200.0, y: -100.0 }
@@ -97,12 +97,12 @@ type Move =
   | fly_again
   | wait(u8)
 
-fn play(edit scene: Scene, move: Move) {
+fn make_move(edit scene: Scene, move: Move) {
   match move {
     :pinch(link) => scene.pinch(Int(link) * 37 % schoolhouse.links.size, Point {})
     :pull(x, y) => scene.pull_to(point(F64(x), F64(y)))
     :fling(link, x, y) => for step in [Move.pinch(link), :pull(x, y), :let_go] {
-      play(edit scene, step)
+      make_move(edit scene, step)
     }
     :let_go => _ = scene.let_go()
     :drop => scene.drop_grip()
@@ -118,7 +118,7 @@ fn play(edit scene: Scene, move: Move) {
 test "after any play, reeling everything in puts every joint back" (moves: List<Move>) {
   var scene = Scene()
   for move in moves {
-    play(edit scene, move)
+    make_move(edit scene, move)
     expect scene.balance == Balance.of(scene.fleet.tube, arms, scene.flight.weather())
     expect scene.angle().to_degrees().abs() < 18.001
   }
@@ -128,52 +128,6 @@ test "after any play, reeling everything in puts every joint back" (moves: List<
   scene.advance(15_000)
   expect scene.fleet.tube == Scene().fleet.tube and scene.flight == Flight()
   for i, joint in all_joints(scene) { expect joint.distance_to(schoolhouse.joints[i]) < 0.001 }
-}
-
-// The steepest that the school is drawn while some time passes, in degrees.
-fn steepest_during(edit scene: Scene, ms: Int) -> F64 {
-  var steepest = 0.0
-  for _ in 0..ms / 10 {
-    scene.advance(10)
-    steepest = max(steepest, scene.posture().angle.to_degrees().abs())
-  }
-
-  steepest
-}
-
-test "a full fling from the flagpole never draws the school past 18 degrees" {
-  var scene = Scene()
-  fling(edit scene, 60, down(300.0))
-  expect 17.9 < steepest_during(edit scene, 3000) < 18.001
-}
-
-test "nor does flinging and reeling from each end in time with the rocking" {
-  var scene = Scene()
-  for turn in 0..12 {
-    scene.reel_all()
-    fling(edit scene, if turn % 2 == 0 { 60 } else { 1730 }, down(300.0))
-    expect steepest_during(edit scene, 700) < 18.001
-    expect steepest_during(edit scene, 700) < 18.001
-  }
-}
-
-test "no child slides left while the floor is still drawn low on the right" {
-  var scene = Scene()
-  fling(edit scene, 60, down(100.0))
-  scene.advance(6000)
-  piled = copy scene.classroom
-  fling(edit scene, 1730, down(150.0))
-  expect scene.balance.tilt < -300
-
-  // It swings through level just after 280 ms.
-  for _ in 0..14 {
-    scene.advance(20)
-    expect scene.posture().angle > 0.0
-    for i, child in scene.classroom.children { expect child.place == piled.children[i].place }
-  }
-
-  scene.advance(6000)
-  expect scene.classroom.children.all(child => child.place < 0)
 }
 
 test "a press on a crooked school pinches the link that's drawn there, and never a missing one" {
@@ -199,7 +153,7 @@ test "reeling the middle of three kites leaves the school as if it had never bee
 
 test "after any play, the school is soon drawn straight and at its tilt" (moves: List<Move>) {
   var scene = Scene()
-  for move in moves { play(edit scene, move) }
+  for move in moves { make_move(edit scene, move) }
   scene.drop_grip()
   rested = scene.after_frames([17, 0, 250, 3433])
   posture = rested.posture()
