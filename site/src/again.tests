@@ -109,13 +109,6 @@ test "a kite that the keys chose and reeled isn't still chosen when it flies aga
   expect advice_on(tab).contains("Whee, it's crooked!")
 }
 
-test "the help explains the button and lists its key" {
-  tab = open_school()
-  tab.click("Help")
-  expect tab.has_text(css("dialog"), "“Fly it again” sends the same kite back up")
-  expect tab.texts(css("dialog dt")).has(again) and tab.texts(css("dialog kbd")).has("F")
-}
-
 test "a fleet that floated down after a stray R flies back to the same height" {
   set_time_limit(240s)
   tab = open_school(size: small_window)

@@ -1,7 +1,7 @@
 import test_tabs { BrowserTab, TestColor, css, wait }
 import ./helpers {
-  altitude, brightness, color_at, color_near, fling, fly, has_kites, is_lit, ledger, open_school,
-  point_at, screen_x, screen_y, stage, stretch, take_turn,
+  altitude, brightness, color_at, color_near, fling, fly, has_kites, is_lit, open_school, point_at,
+  screen_x, screen_y, stage, stretch, take_turn,
 }
 import ./world/blueprint { schoolhouse }
 import ./world/camera { Camera }
@@ -11,47 +11,6 @@ import ./world/scene as scenes { Scene }
 import ./world/sky { Sky }
 
 with test_tabs
-
-test "the clock unravels into a kite, and clicking the kite puts it back" {
-  set_time_limit(120s)
-  tab = open_school()
-  expect is_lit(tab, -30, -312) and has_kites(tab, "0 kites")
-  stretch(tab, 0, -282, -200)
-  wait(500ms)
-  expect is_lit(tab, 0, -82) and not is_lit(tab, 0, -383) and has_kites(tab, "0 kites")
-  tab.pointer_up()
-  wait(4s)
-  expect not is_lit(tab, -30, -312) and not is_lit(tab, 0, -82) and has_kites(tab, "1 kite")
-
-  // The other button leaves it flying.
-  point_at(tab, 0, -575)
-  tab.right_click(stage())
-  wait(1s)
-  expect has_kites(tab, "1 kite")
-
-  point_at(tab, 0, -575)
-  tab.pointer_down()
-  tab.pointer_up()
-  wait(4s)
-  expect is_lit(tab, -30, -312) and has_kites(tab, "0 kites")
-}
-
-// `click` and `tap` go to the middle of their target, wherever `point_at` has left the pointer. So
-// this window is one whose middle is just over the spire, where the clock's kite flies.
-test "a click or a tap on a kite reels in that one, and leaves the others" {
-  set_time_limit(120s)
-  is_touch = each(false, true)
-  tab = open_school()
-  fling(tab, -200, -100, 100)
-  fling(tab, 0, -282, 50)
-  fling(tab, 200, -100, 150)
-  tab.resize(300, 1250)
-  wait(4s)
-  expect ledger(tab) == ["153.4 m", "24.0 m"]
-  if is_touch { tab.tap(stage()) } else { tab.click(stage()) }
-  wait(1s)
-  expect ledger(tab) == ["157.4 m", "20.0 m"]
-}
 
 test "a kite on the left wall is drawn lifting the left side" {
   tab = open_school()

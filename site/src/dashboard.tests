@@ -1,6 +1,6 @@
 import test_tabs { BrowserTab, css, wait }
 import ./helpers {
-  advice_on, altitude, fling, fly, gauges, ledger, open_school, point_at, small_window, stretch,
+  advice_on, altitude, fling, fly, gauges, ledger, open_school, small_window, stretch,
   stretch_by_keys, take_off, take_turn,
 }
 import ./world/camera { Camera }
@@ -142,16 +142,6 @@ test "the keys fly all three mornings, and the dashboard shows each one's weathe
   expect tab.texts(css(".banner p")) == ["Five in the morning, on day 4 of summer."]
   tab.reload()
   expect outlook(tab) == mornings[0].0
-}
-
-test "the offer to reel a kite in lasts only while the mouse is on it" {
-  tab = open_school()
-  fling(tab, 0, -282, -200)
-  wait(3s)
-  point_at(tab, 0, -575)
-  expect tab.is_visible("Click to reel this kite back into the clock.")
-  tab.hover("Reel all in")
-  expect tab.is_visible("Level, but still too heavy. Fling more kites!")
 }
 
 test "kites fly with the sound on, off, and on again" {

@@ -128,3 +128,17 @@ fn only_text(tab: BrowserTab, selector: Str) -> Text {
   [text] = tab.texts(css(selector)) else panic("there isn't just one {selector}")
   text
 }
+
+pub fn press_all(tab: BrowserTab, keys: Str) {
+  for key in keys.split(' ') { tab.press(key) }
+}
+
+pub fn hold(tab: BrowserTab, key: Str, repeats: Int, gap: Duration) {
+  tab.key_down(key)
+  for _ in 0..repeats {
+    wait(gap)
+    tab.key_repeat(key)
+  }
+
+  tab.key_up(key)
+}

@@ -1,17 +1,14 @@
+// Pinching and stretching by the keys, and the help. Backspace is in reeling.tests.
 import test_tabs { BrowserTab, css, wait }
 import ./helpers {
-  advice_on, color_near, fling, has_kites, is_lit, ledger, open_school, stretch, stretch_by_keys,
-  take_turn,
+  color_near, has_kites, hold, is_lit, ledger, open_school, press_all, small_window, stretch,
+  stretch_by_keys, take_turn,
 }
 import ./world/blueprint { Part }
 import ./world/helpers as world
 import ./world/scene as scenes { Scene }
 
 with test_tabs
-
-fn press_all(tab: BrowserTab, keys: Str) {
-  for key in keys.split(' ') { tab.press(key) }
-}
 
 test "the arrow keys pinch, stretch and fling, and skip a part that has gone" {
   tab = open_school()
@@ -21,6 +18,15 @@ test "the arrow keys pinch, stretch and fling, and skip a part that has gone" {
   expect ledger(tab) == ["164.2 m", "13.2 m"]
   press_all(tab, "left right")
   expect tab.is_visible("Now stretch the door…")
+}
+
+test "a held arrow repeats" {
+  tab = open_school(size: small_window, is_still: true)
+  hold(tab, "right", 1, 0ms)
+  expect tab.is_visible("Now stretch the door…")
+  hold(tab, "down", 2, 0ms)
+  tab.press("up")
+  expect ledger(tab)[1] == "13.2 m"
 }
 
 test "a pinch by the keys isn't left behind in the air as the school tips" {
@@ -60,56 +66,6 @@ test "as the school tips or takes off, the keys' ring stays the same way from it
   expect scene.posture().joint(held.knot).distance_to(held.start) > 25.0
 }
 
-test "Backspace, pressed twice in a hurry, reels in the two newest kites" {
-  tab = open_school()
-  fling(tab, 0, -282, 50)
-  fling(tab, -200, -100, 100)
-  fling(tab, 200, -100, 150)
-  press_all(tab, "backspace backspace")
-  wait(1s)
-  expect ledger(tab) == ["173.4 m", "4.0 m"]
-  press_all(tab, "r r backspace up")
-  wait(1s)
-  expect has_kites(tab, "0 kites")
-}
-
-test "the keys can reel in an older kite, as the advice says to, and keep the newer ones" {
-  tab = open_school()
-  fling(tab, -200, -100, 150)
-  fling(tab, 0, -282, 50)
-  expect advice_on(tab).contains("reel in a kite tied on the left")
-  press_all(tab, "shift+right backspace")
-  wait(1s)
-  expect ledger(tab) == ["173.4 m", "4.0 m"]
-}
-
-test "the keys go round every kite from left to right, and reel in just the one that's named" {
-  set_time_limit(120s)
-  (key, presses) = (each("shift+right", "shift+left"), each(1..=4))
-  tab = open_school()
-  fling(tab, 200, -100, 150)
-  fling(tab, -166, -120, 100)
-  fling(tab, 0, -282, 50)
-  for _ in 0..presses { tab.press(key) }
-
-  // The left window comes last along the tube, and was flung second.
-  kites = [("the left window", "16.0 m"), ("the clock", "20.0 m"), ("the right wall", "12.0 m")]
-  (part, others) = kites[(if key == "shift+right" { presses - 1 } else { -presses }).floor_mod(3)]
-  expect advice_on(tab) == "Press Backspace to reel this kite back into {part}."
-  tab.press("backspace")
-  wait(1s)
-  expect ledger(tab)[1] == others
-}
-
-test "a chosen kite is forgotten once the keys do something else" {
-  set_time_limit(120s)
-  tab = open_school()
-  press_all(tab, "shift+left right down up shift+left")
-  expect advice_on(tab).contains("Press Backspace")
-  press_all(tab, each("escape", "backspace", "r", "right down up"))
-  expect not advice_on(tab).contains("Press Backspace")
-}
-
 test "the arrows leave the mouse's piece alone, but Escape puts it back" {
   tab = open_school()
   stretch(tab, -200, -100, 150)
@@ -137,4 +93,11 @@ test "the help opens at its beginning, however short the window" {
   expect tab.bounding_box(css("dialog h2")).y > tab.bounding_box(css("dialog")).y
   tab.press("escape")
   expect not tab.is_visible("How to fly a school")
+}
+
+test "the help explains “Fly it again” and lists its key" {
+  tab = open_school()
+  tab.click("Help")
+  expect tab.has_text(css("dialog"), "“Fly it again” sends the same kite back up")
+  expect tab.texts(css("dialog dt")).has("Fly it again") and tab.texts(css("dialog kbd")).has("F")
 }

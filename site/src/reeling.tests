@@ -1,21 +1,112 @@
-// One press reels in one kite, however long it's held or however often it bounces.
+// Choosing a kite and reeling it in, by a pointer or by the keys.
 import test_tabs { BrowserTab, css, wait }
 import ./helpers {
-  advice_on, fly, has_kites, ledger, open_school, readings, small_window, stage, take_off,
-  take_turn,
+  advice_on, fling, fly, has_kites, hold, is_lit, ledger, open_school, point_at, press_all,
+  readings, small_window, stage, stretch, take_off, take_turn,
 }
 import ./world/helpers as world { takeoff, ways_up }
 
 with test_tabs
 
-fn hold(tab: BrowserTab, key: Str, repeats: Int, gap: Duration) {
-  tab.key_down(key)
-  for _ in 0..repeats {
-    wait(gap)
-    tab.key_repeat(key)
-  }
+test "the clock unravels into a kite, and clicking the kite puts it back" {
+  set_time_limit(120s)
+  tab = open_school()
+  expect is_lit(tab, -30, -312) and has_kites(tab, "0 kites")
+  stretch(tab, 0, -282, -200)
+  wait(500ms)
+  expect is_lit(tab, 0, -82) and not is_lit(tab, 0, -383) and has_kites(tab, "0 kites")
+  tab.pointer_up()
+  wait(4s)
+  expect not is_lit(tab, -30, -312) and not is_lit(tab, 0, -82) and has_kites(tab, "1 kite")
 
-  tab.key_up(key)
+  // The other button leaves it flying.
+  point_at(tab, 0, -575)
+  tab.right_click(stage())
+  wait(1s)
+  expect has_kites(tab, "1 kite")
+
+  point_at(tab, 0, -575)
+  tab.pointer_down()
+  tab.pointer_up()
+  wait(4s)
+  expect is_lit(tab, -30, -312) and has_kites(tab, "0 kites")
+}
+
+// `click` and `tap` go to the middle of their target, wherever `point_at` has left the pointer. So
+// this window is one whose middle is just over the spire, where the clock's kite flies.
+test "a click or a tap on a kite reels in that one, and leaves the others" {
+  set_time_limit(120s)
+  is_touch = each(false, true)
+  tab = open_school()
+  fling(tab, -200, -100, 100)
+  fling(tab, 0, -282, 50)
+  fling(tab, 200, -100, 150)
+  tab.resize(300, 1250)
+  wait(4s)
+  expect ledger(tab) == ["153.4 m", "24.0 m"]
+  if is_touch { tab.tap(stage()) } else { tab.click(stage()) }
+  wait(1s)
+  expect ledger(tab) == ["157.4 m", "20.0 m"]
+}
+
+test "the offer to reel a kite in lasts only while the mouse is on it" {
+  tab = open_school()
+  fling(tab, 0, -282, -200)
+  wait(3s)
+  point_at(tab, 0, -575)
+  expect tab.is_visible("Click to reel this kite back into the clock.")
+  tab.hover("Reel all in")
+  expect tab.is_visible("Level, but still too heavy. Fling more kites!")
+}
+
+test "Backspace, pressed twice in a hurry, reels in the two newest kites" {
+  tab = open_school()
+  fling(tab, 0, -282, 50)
+  fling(tab, -200, -100, 100)
+  fling(tab, 200, -100, 150)
+  press_all(tab, "backspace backspace")
+  wait(1s)
+  expect ledger(tab) == ["173.4 m", "4.0 m"]
+  press_all(tab, "r r backspace up")
+  wait(1s)
+  expect has_kites(tab, "0 kites")
+}
+
+test "the keys can reel in an older kite, as the advice says to, and keep the newer ones" {
+  tab = open_school()
+  fling(tab, -200, -100, 150)
+  fling(tab, 0, -282, 50)
+  expect advice_on(tab).contains("reel in a kite tied on the left")
+  press_all(tab, "shift+right backspace")
+  wait(1s)
+  expect ledger(tab) == ["173.4 m", "4.0 m"]
+}
+
+test "the keys go round every kite from left to right, and reel in just the one that's named" {
+  set_time_limit(120s)
+  (key, presses) = (each("shift+right", "shift+left"), each(1..=4))
+  tab = open_school()
+  fling(tab, 200, -100, 150)
+  fling(tab, -166, -120, 100)
+  fling(tab, 0, -282, 50)
+  for _ in 0..presses { tab.press(key) }
+
+  // The left window comes last along the tube, and was flung second.
+  kites = [("the left window", "16.0 m"), ("the clock", "20.0 m"), ("the right wall", "12.0 m")]
+  (part, others) = kites[(if key == "shift+right" { presses - 1 } else { -presses }).floor_mod(3)]
+  expect advice_on(tab) == "Press Backspace to reel this kite back into {part}."
+  tab.press("backspace")
+  wait(1s)
+  expect ledger(tab)[1] == others
+}
+
+test "a chosen kite is forgotten once the keys do something else" {
+  set_time_limit(120s)
+  tab = open_school()
+  press_all(tab, "shift+left right down up shift+left")
+  expect advice_on(tab).contains("Press Backspace")
+  press_all(tab, each("escape", "backspace", "r", "right down up"))
+  expect not advice_on(tab).contains("Press Backspace")
 }
 
 test "a held Backspace reels in one kite, and two quick presses reel in two" {
@@ -69,15 +160,6 @@ test "however long Backspace is held, F undoes it" {
     tab.press("f")
     expect ledger(tab) == before
   }
-}
-
-test "a held arrow repeats" {
-  tab = open_school(size: small_window, is_still: true)
-  hold(tab, "right", 1, 0ms)
-  expect tab.is_visible("Now stretch the door…")
-  hold(tab, "down", 2, 0ms)
-  tab.press("up")
-  expect ledger(tab)[1] == "13.2 m"
 }
 
 // Each press comes so long after the one before, and so many pixels right of and below one spot.

@@ -1,4 +1,4 @@
-import ./helpers { down, fling, is_inside, play, pull_by, stretch }
+import ./helpers { down, fling, is_inside, pull_by, stretch }
 
 const left_wall = Point { x: -200.0, y: -100.0 }
 const right_wall = Point { x: 200.0, y: -100.0 }
