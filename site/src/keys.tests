@@ -1,8 +1,8 @@
 // Pinching and stretching by the keys, and the help. Backspace is in reeling.tests.
 import test_tabs { BrowserTab, css, wait }
 import ./helpers {
-  color_near, has_kites, hold, is_lit, ledger, open_school, press_all, small_window, stretch,
-  stretch_by_keys, take_turn,
+  advice_on, color_near, gauges, has_kites, hold, is_lit, ledger, open_school, press_all,
+  small_window, stretch, stretch_by_keys, take_turn,
 }
 import ./world/blueprint { Part }
 import ./world/helpers as world
@@ -18,6 +18,20 @@ test "the arrow keys pinch, stretch and fling, and skip a part that has gone" {
   expect ledger(tab) == ["164.2 m", "13.2 m"]
   press_all(tab, "left right")
   expect tab.is_visible("Now stretch the door…")
+}
+
+test "the down arrow pinches a part by itself, and the others go round the ends of the school" {
+  set_time_limit(120s)
+  tab = open_school()
+  for _ in 0..7 { tab.press("down") }
+  expect advice_on(tab) == "Let go to fling the clock!" and gauges(tab) == ["21%", "0°"]
+  tab.press("up")
+  expect has_kites(tab, "1 kite") and ledger(tab)[1] == "22.0 m"
+  stretch_by_keys(tab, :tree, 0)
+  tab.press("right")
+  expect advice_on(tab) == "Now stretch the flag…"
+  tab.press("left")
+  expect advice_on(tab) == "Now stretch the tree…"
 }
 
 test "a held arrow repeats" {
@@ -83,6 +97,19 @@ test "the help opens and closes, and the keys do nothing behind it" {
   press_all(tab, "right down up")
   tab.click("Got it")
   expect not tab.is_visible("How to fly a school") and has_kites(tab, "0 kites")
+}
+
+test "opening the help puts a stretch back" {
+  set_time_limit(120s)
+  tab = open_school()
+  stretch_by_keys(tab, :tree, 2)
+  expect gauges(tab) == ["8%", "10° left"]
+  tab.press("?")
+  expect tab.is_visible("How to fly a school") and gauges(tab) == ["0%", "0°"]
+  tab.press("escape")
+  expect not tab.is_visible("How to fly a school")
+  tab.press("up")
+  expect has_kites(tab, "0 kites")
 }
 
 test "the help opens at its beginning, however short the window" {

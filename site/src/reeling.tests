@@ -1,8 +1,8 @@
 // Choosing a kite and reeling it in, by a pointer or by the keys.
 import test_tabs { BrowserTab, css, wait }
 import ./helpers {
-  advice_on, fling, fly, has_kites, hold, is_lit, ledger, open_school, point_at, press_all,
-  readings, small_window, stage, stretch, take_off, take_turn,
+  advice_on, fling, fly, gauges, has_kites, hold, is_lit, ledger, open_school, point_at, press_all,
+  readings, small_window, stage, stretch, stretch_by_keys, take_off, take_turn,
 }
 import ./world/helpers as world { takeoff, ways_up }
 
@@ -107,6 +107,19 @@ test "a chosen kite is forgotten once the keys do something else" {
   expect advice_on(tab).contains("Press Backspace")
   press_all(tab, each("escape", "backspace", "r", "right down up"))
   expect not advice_on(tab).contains("Press Backspace")
+}
+
+test "Backspace leaves a stretch alone, and its forecast follows the kite home" {
+  set_time_limit(120s)
+  tab = open_school(size: small_window)
+  take_turn(tab, :fling(:left_fence, 5))
+  stretch_by_keys(tab, :tree, 2)
+  expect gauges(tab) == ["31%", "12° right"]
+  tab.press("backspace")
+  wait(1s)
+  expect advice_on(tab) == "Let go to fling the tree!" and gauges(tab) == ["8%", "10° left"]
+  tab.press("up")
+  expect readings(tab) == "8%, 10° left, 0 m, 8.8 m"
 }
 
 test "a held Backspace reels in one kite, and two quick presses reel in two" {

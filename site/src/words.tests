@@ -1,10 +1,10 @@
 // The advice, as it's worded for a scene and as the page shows it.
 import test_tabs { BrowserTab, css, wait }
 import ./helpers {
-  advice_on, fly, gauges, has_kites, open_school, readings, small_window, stretch_by_keys, take_off,
-  take_turn,
+  advice_on, altitude, fly, gauges, has_kites, ledger, open_school, press_all, readings,
+  small_window, stretch_by_keys, take_off, take_turn, wait_for_stop,
 }
-import ./world/helpers as world { down, first_morning }
+import ./world/helpers as world { Turn, down, first_morning, takeoff }
 
 expect [meters(0), meters(7), meters(1774)] == ["0.0 m", "0.7 m", "177.4 m"]
 
@@ -54,6 +54,39 @@ test "doing as the advice says levels the school" with test_tabs {
   helpers.fling(tab, -200, -100, 150)
   expect tab.is_visible("Level, but still too heavy. Fling more kites!")
   expect gauges(tab) == ["23%", "0°"] and tab.texts(css(".ready dt")) == ["Tilt"]
+}
+
+test "the advice follows the school up, and back down to the street" with test_tabs {
+  set_time_limit(240s)
+  tab = open_school(size: small_window)
+  for turn in takeoff { take_turn(tab, turn) }
+  wait(3s)
+  expect advice_on(tab) == "Up we go! Keep it level."
+  wait_for_stop(tab)
+  expect altitude(tab) == "80 m"
+  tab.press("backspace")
+  wait(2s)
+  expect advice_on(tab) == "Too heavy to stay up. Down we float…"
+  expect gauges(tab) == ["81%", "3° right"]
+  wait_for_stop(tab)
+  expect altitude(tab) == "0 m"
+  expect advice_on(tab) == "Level, but still too heavy. Fling more kites!"
+}
+
+test "a school that's crooked as it waits is told to get level, and still shows the lift above"
+    with test_tabs {
+  set_time_limit(240s)
+  tab = open_school(size: small_window)
+  take_off(tab)
+  expect altitude(tab) == "80 m"
+  fly(tab, [:fling(:tree, 2)])
+  expect altitude(tab) == "159 m"
+  fly(tab, [:fling(:flag, 1)])
+  expect altitude(tab) == "159 m" and gauges(tab) == ["181%", "8° right"]
+  expect advice_on(tab)
+    == "Too crooked to climb in the left breeze. "
+      + "Fling from the right, or reel in a kite tied on the left."
+  expect tab.texts(css(".above")) == ["Lift in the downpour above: 82%"]
 }
 
 // These links are near enough to each other that flings often want the same tube.
@@ -179,4 +212,34 @@ test "the advice says for a while that a kite stayed home" with test_tabs {
   wait(1500ms)
   expect advice_on(tab)
     == "Whee, it's crooked! Fling from the right, or reel in a kite tied on the left."
+}
+
+test "one fling can cost two kites, and the advice counts both" with test_tabs {
+  set_time_limit(120s)
+  tab = open_school(size: small_window)
+  for turn in [Turn.fling(:left_window, 1), :fling(:bell, 1), :fling(:tree, 2), :reel_all] {
+    take_turn(tab, turn)
+  }
+
+  wait(1s)
+  stretch_by_keys(tab, :bell, 5)
+  expect advice_on(tab)
+    == "Let go to fling the bell! It takes tube from 2 kites that could fly again."
+  press_all(tab, "up f")
+  expect advice_on(tab) == "2 kites stayed home, since their tube is in others."
+  expect readings(tab) == "31%, 10° left, 0 m, 30.8 m"
+}
+
+test "a fling that costs the only kite on offer gets the warning, and no news" with test_tabs {
+  set_time_limit(120s)
+  tab = open_school(size: small_window)
+  take_turn(tab, :fling(:clock, 5))
+  tab.press("r")
+  wait(1s)
+  stretch_by_keys(tab, :clock, 1)
+  expect advice_on(tab)
+    == "Let go to fling the clock! It takes tube from 1 kite that could fly again."
+  press_all(tab, "up f")
+  expect tab.is_disabled("Fly it again") and has_kites(tab, "1 kite") and ledger(tab)[1] == "4.4 m"
+  expect advice_on(tab) == "Level, but still too heavy. Fling more kites!"
 }
