@@ -12,8 +12,21 @@ const devices = [
 
 const chosenWindows = [
   [320, 320], [320, 568], [568, 320], [667, 320], [712, 320], [712, 360], [844, 390], [567, 568],
-  [360, 640], [390, 650], [390, 700], [650, 650], [768, 1024], [901, 521], [1280, 800], [1366, 650],
+  [360, 640], [360, 700], [390, 650], [390, 700], [650, 650], [768, 1024], [901, 521], [1280, 800],
+  [1366, 650],
 ]
+
+const grid = (widths, heights) => widths.flatMap(width => heights.map(height => [width, height]))
+
+// With 16 px text, style.css changes something just past each of these sizes. A mouse with that text
+// tries both sides of them, at the stops that they matter to, and there the panel has to be compact.
+const bothSides = (...sizes) => sizes.flatMap(size => [size, size + 1])
+const edgesOfAdviceAndButtons = [
+  ...grid([320, 400, 568, 667, ...bothSides(900)], [320, 400, ...bothSides(520), 700]),
+  ...grid(bothSides(370, 376, 470, 544, 600, 720, 780, 960), [320, 521, 681]),
+]
+const edgesOfOutlook =
+  grid([320, ...bothSides(567, 660, 900)], [320, 521, ...bothSides(480, 680)])
 
 // Small windows are drawn more often, since that's where room is short.
 function windowsFor({ text }) {
@@ -39,6 +52,9 @@ async function* route(player) {
   yield { says: /Grab any part.*Morning 1/ }
   await bringUpWarning(player)
   yield { says: /could fly again/ }
+  await player.fling("flag", 5)
+  yield { says: /it's crooked!.*18° right/, isLevel: false, edges: edgesOfAdviceAndButtons }
+  await player.land()
   await player.takeOff()
   await player.fly(["tree", 2], ["SCHOOL", 5])
   yield { says: /Too crooked to climb in the downpour, without the left breeze/, isLevel: false }
@@ -62,6 +78,7 @@ async function* route(player) {
   await bringUpWarning(player)
   yield { says: /could fly again.*Morning 3/ }
   await player.takeOff()
+  yield { says: /Too heavy for.*Lift in the downpour above/, edges: edgesOfOutlook }
   await bringUpWarning(player)
   yield { says: /could fly again.*Lift in the downpour above/ }
 }
@@ -72,12 +89,14 @@ async function checkRoute(device, tab) {
   // Where the floor first was, in each window on each morning.
   const floors = new Map()
   await tab.load()
-  for await (const { says, isLevel = true } of route(player)) {
+  for await (const { says, isLevel = true, edges = [] } of route(player)) {
     const [said, morning] = [await player.read(".dashboard"), await player.read(".morning")]
     if (!says.test(said)) throw new Error(`expected ${says}, but the page says: ${said}`)
     const isAloft = await player.read(".altitude") !== "0 m"
-    for (const [width, height] of windowsFor(device)) {
-      const { faults, floor } = await inspect(tab, width, height, { isLevel, isAloft })
+    const triesEdges = device.text === 16 && !device.isTouch
+    for (const size of [...windowsFor(device), ...triesEdges ? edges : []]) {
+      const [[width, height], isCompact] = [size, edges.includes(size)]
+      const { faults, floor } = await inspect(tab, width, height, { isLevel, isAloft, isCompact })
       const where = `${JSON.stringify(device)}, ${width} by ${height}, ${morning}`
       if (!floors.has(where)) floors.set(where, floor)
       if (floors.get(where) !== floor) faults.push(`the school moved for ${says}`)

@@ -40,8 +40,4 @@ await Promise.all(windows.map(window => withTab(window, async tab => {
     const label = await tab.run(() => document.querySelector("canvas").ariaLabel)
     expect(label === "A neon schoolhouse with 1 kite", window, `the ${part} made no kite`)
   }
-
-  const layers = await tab.run(() => [...document.querySelectorAll(".layer")]
-    .filter(layer => layer.getBoundingClientRect().right <= innerWidth))
-  expect(layers.length === 3, window, "a layer runs off the screen")
 })))

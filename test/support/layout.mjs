@@ -16,6 +16,9 @@ function readBoxes() {
   }
   return {
     panel: { ...boxOf(document.querySelector(".panel")), name: "the panel" },
+    isPanelOverfull: all(".dashboard, .panel").some(it => it.scrollWidth > it.clientWidth),
+    layers: all(".layer").map(boxOf),
+    tracks: all(".track").map(track => ({ ...boxOf(track), name: "a gauge's track" })),
     items: all(".morning, .panel dt, .panel dd:not(.track), .panel button").map(boxOf),
     words: all(".notices p, .finale").map(boxOf),
     title: all(".banner > *").map(boxOf),
@@ -34,14 +37,18 @@ const overlap = (one, other, slack = 0) =>
 function schoolBox({ scale, x, y }, isAloft) {
   const [top, bottom] = isAloft ? [-466, 9 - 44] : [-422, 9]
   const sides = { left: x - 395 * scale, right: x + 395 * scale }
-  return { ...sides, top: y + top * scale, bottom: y + bottom * scale, spire: y - 398 * scale }
+  return { ...sides, top: y + top * scale, bottom: y + bottom * scale, spire: y - 398 * scale, floor: y }
 }
 
-function* faultsIn({ panel, items, words, title }, school, width, height, isLevel) {
+function* faultsIn(boxes, school, width, height, isLevel) {
+  const { panel, isPanelOverfull, layers, tracks, items, words, title } = boxes
   const view = { left: 0, right: width, top: 0, bottom: height }
-  for (const box of [{ ...school, name: "the school" }, panel, ...words, ...title]) {
+  for (const box of [{ ...school, name: "the school" }, panel, ...layers, ...tracks, ...words, ...title]) {
     if (!holds(view, box)) yield `${box.name} isn't all in view`
   }
+  if (layers.length !== 3) yield "a layer is missing"
+  if (isPanelOverfull) yield "the panel holds something wider than itself"
+  if (panel.top <= school.floor) yield "the panel is above the floor"
   for (const [i, item] of items.entries()) {
     if (!holds(panel, item)) yield `${item.name} spills out of the panel`
     if (items.slice(0, i).some(other => overlap(item, other, 1))) yield `${item.name} is overlapped`
@@ -57,10 +64,14 @@ function* faultsIn({ panel, items, words, title }, school, width, height, isLeve
 }
 
 // Resizes the tab, and returns its faults and the height in pixels at which the floor rests.
-export async function inspect(tab, width, height, { isLevel, isAloft }) {
+export async function inspect(tab, width, height, { isLevel, isAloft, isCompact }) {
   await tab.resize(width, height)
   const [camera, boxes] = await tab.run(
     `async () => { await runFrames(2, 0); return [(${readCamera})(), (${readBoxes})()] }`)
   const faults = [...faultsIn(boxes, schoolBox(camera, isAloft), width, height, isLevel)]
+
+  // The school makes way for a panel that has wrapped onto another row, so nothing else shows that.
+  const leastTop = (width < height ? 0.66 : 0.73) * height
+  if (isCompact && boxes.panel.top <= leastTop) faults.push("the panel takes too much of the window")
   return { faults, floor: camera.y }
 }
