@@ -11,7 +11,7 @@ import ./words
 pub view Dashboard() {
   // While a piece is held, the gauges show what letting go would do.
   live forecast = play.scene.forecast()
-  live shown = @forecast else play.scene.balance
+  live shown = @forecast else play.scene.poise.balance
   live standing = play.scene.fleet.tube.links_standing()
   live flying = play.scene.fleet.kites.sum(kite => kite.piece.size())
 

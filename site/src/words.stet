@@ -23,7 +23,7 @@ pub fn advice(scene: Scene, target: Target?, is_aimed_by_keys: Bool) -> Text {
     return "Grab any part of the school, stretch it, and let go."
   }
 
-  flight_advice(scene.phase(), scene.balance, scene.flight)
+  flight_advice(scene.phase(), scene.poise.balance, scene.flight)
 }
 
 fn warning(kites: Int) -> Text {

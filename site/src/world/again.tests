@@ -115,12 +115,12 @@ test "the whole tube, flung in scraps, flies again" {
     }
   }
 
-  (pieces, balance) = (copy scene.fleet.tube.flown, copy scene.balance)
+  (pieces, balance) = (copy scene.fleet.tube.flown, copy scene.poise.balance)
   expect pieces.size == 169 and scene.fleet.tube.links_standing() == 0
   scene.reel_all()
   scene.advance(700)
   scene.fly_again()
-  expect scene.fleet.tube.flown == pieces and scene.balance == balance
+  expect scene.fleet.tube.flown == pieces and scene.poise.balance == balance
 }
 
 // A plain model, from the ticket's words. It keeps the time at which each reeled kite is due home.

@@ -107,4 +107,4 @@ pub fn first_morning(turns: Int) -> Scene {
 
 pub fn shown(balance: Balance) -> Text { "{balance.lift_percent()}%, {words.tilt(balance)}" }
 
-pub fn gauges(scene: Scene) -> Text { "{scene.flight.meters()} m, {shown(scene.balance)}" }
+pub fn gauges(scene: Scene) -> Text { "{scene.flight.meters()} m, {shown(scene.poise.balance)}" }

@@ -79,7 +79,7 @@ test "it takes exactly 115.8 m of kites to enter the first morning's downpour" {
 
   // A piece that's only stretched doesn't lift.
   scene.advance(1000)
-  expect scene.phase() == :waiting and scene.let_go() is not none and scene.balance.is_level()
+  expect scene.phase() == :waiting and scene.let_go() is not none and scene.poise.balance.is_level()
   scene.advance(60_000)
   expect scene.fleet.tube.links_standing() == 1774 - links and scene.flight.meters() == meters
 }
@@ -120,7 +120,7 @@ test "left alone anywhere, the school goes one way and stops" (
     scene.advance(700)
   }
 
-  (tube, is_light) = (copy scene.fleet.tube, scene.balance.is_light())
+  (tube, is_light) = (copy scene.fleet.tube, scene.poise.balance.is_light())
   for _ in 0..420 {
     before = scene.flight.altitude
     scene.advance(250)

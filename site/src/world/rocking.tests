@@ -36,7 +36,7 @@ test "no child slides left while the floor is still drawn low on the right" {
   scene.advance(6000)
   piled = copy scene.classroom
   fling(edit scene, 1730, down(150.0))
-  expect scene.balance.tilt < -300
+  expect scene.poise.balance.tilt < -300
 
   // It swings through level just after 280 ms.
   for _ in 0..14 {
@@ -58,7 +58,7 @@ test "a breeze tips the school that's drawn, and the children slide" {
 // For a quarter of a second, the school is drawn at just the tilt that its kites give it.
 fn expect_no_rocking(edit scene: Scene) {
   for _ in 0..25 {
-    expect scene.posture().angle.to_degrees().is_near(F64(scene.balance.tilt) / 100.0, 0.001)
+    expect scene.posture().angle.to_degrees().is_near(F64(scene.poise.balance.tilt) / 100.0, 0.001)
     scene.advance(10)
   }
 }

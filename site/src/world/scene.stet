@@ -3,7 +3,6 @@ import ../rules/balance { Balance, the_same_kites_balance_alike }
 import ../rules/classroom { Classroom, all_follow_the_floor }
 import ../rules/course { Course, a_step_runs_its_course, runs_its_course }
 import ../rules/flight { Flight, Phase, counts_the_mornings, follows_the_balance }
-import ../rules/rocking { Rocking }
 import ../rules/tube { Piece, Tube }
 import ../rules/weather as weathers { Weather }
 import ../rules/wobble { StepMs, Wobble, max_step_ms }
@@ -16,6 +15,7 @@ import ./fleet {
 import ./geometry { Point, middle_of, mix, point }
 import ./grip { Grip }
 import ./kite { Kite, Throw }
+import ./poise { Poise }
 import ./posture { Posture, Tug }
 import ./sky { Sky }
 
@@ -33,11 +33,7 @@ spec data Tally { count: Int }
 pub type Scene {
   pub sky: Sky = Sky {},
   pub readonly fleet: Fleet,
-
-  // How the kites balance the school in the weather that it's in, and in that of the next layer up.
-  pub readonly balance: Balance,
-  balance_above: Balance,
-
+  pub readonly poise: Poise,
   pub readonly flight: Flight = Flight(),
   pub readonly classroom: Classroom = Classroom(),
   pub readonly grip: Grip? = none,
@@ -49,7 +45,6 @@ pub type Scene {
   pub readonly layer: F64 = 0.0,
   pub readonly looseness: F64 = 0.0,
 
-  rocking: Rocking = Rocking.resting_at(0),
   twangs: List<Twang> = [],
 
   // How many edges between layers it has crossed. Each one rocks the school anew, so the claims
@@ -59,10 +54,8 @@ pub type Scene {
 }
   // The tube is always the whole of the blueprint's, and the balance is always that of the tube.
   claim @fleet.tube.standing.size == arms.size
-  claim @balance == Balance.of(@fleet.tube, arms, @flight.weather())
-  claim @balance_above == Balance.of(@fleet.tube, arms, @flight.weather_above())
-  // The school comes to rest at the tilt that its kites give it.
-  claim @rocking.to == @balance.tilt
+  claim @poise.balance == Balance.of(@fleet.tube, arms, @flight.weather())
+  claim @poise.balance_above == Balance.of(@fleet.tube, arms, @flight.weather_above())
   // A twang that has died away is forgotten.
   claim every twang in @twangs { not twang.wobble.is_still() }
   // A hand can only hold tube that's still in the building.
@@ -81,7 +74,7 @@ pub type Scene {
   }
   // Only a new kite or the passing of time touches the rocking.
   claim every method except [let_go, launch, fly_again, advance, step, move_school] {
-    @rocking == old @rocking
+    @poise.rocking == old @poise.rocking
   }
   // Only time moves the school and its class.
   claim every method except [advance, step, move_school] {
@@ -90,11 +83,7 @@ pub type Scene {
 
 pub fn Scene.new() -> Scene {
   fleet = Fleet(schoolhouse.links.size)
-  Scene {
-    balance: Balance.of(fleet.tube, arms, Flight().weather()),
-    balance_above: Balance.of(fleet.tube, arms, Flight().weather_above()),
-    fleet,
-  }
+  Scene { poise: Poise.at_rest(fleet.tube, Flight()), fleet }
 }
 
 // Kites that shared a wide sky would pile up in a tall one, so they move as a phone is turned.
@@ -110,24 +99,12 @@ pub fn Scene.fit_to(edit self, camera: Camera) {
   if must_move { @fleet.perch_again(@sky) }
 }
 
-pub fn Scene.phase(self) -> Phase { @flight.phase(@balance, @balance_above) }
+pub fn Scene.phase(self) -> Phase { @flight.phase(@poise.balance, @poise.balance_above) }
 
-pub fn Scene.angle(self) -> F64 { (F64(@rocking.tilt()) / 100.0).to_radians() }
+pub fn Scene.angle(self) -> F64 { (F64(@poise.rocking.tilt()) / 100.0).to_radians() }
 
 pub fn Scene.posture(self) -> Posture {
   var tugs = @twangs.map(twang => Tug { ..twang.tug, by: twang.tug.by * twang.wobble.swing(230.0) })
   if @grip is some(held) { tugs.push(held.tug()) }
   Posture(@angle(), @looseness, tugs)
-}
-
-fn reweigh(
-  tube: Tube,
-  at: Flight,
-  edit balance: Balance,
-  edit above: Balance,
-  edit rocking: Rocking,
-) {
-  balance = Balance.of(tube, arms, at.weather())
-  above = Balance.of(tube, arms, at.weather_above())
-  rocking.tip_to(balance.tilt)
 }

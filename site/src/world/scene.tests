@@ -34,7 +34,7 @@ test "a kite on the left wall lifts it as forecast, and one on the right levels 
   forecast = scene.forecast()
   _ = scene.let_go()
   scene.advance(3000)
-  expect forecast == scene.balance and scene.angle().to_degrees().is_near(8.0, 0.001)
+  expect forecast == scene.poise.balance and scene.angle().to_degrees().is_near(8.0, 0.001)
   expect scene.posture().place(left_wall).y < scene.posture().place(right_wall).y
   expect all_joints(scene).all(joint => joint.y <= 0.0)
   expect scene.classroom.children.all(child => child.place > 0)
@@ -119,7 +119,7 @@ test "after any play, reeling everything in puts every joint back" (moves: List<
   var scene = Scene()
   for move in moves {
     make_move(edit scene, move)
-    expect scene.balance == Balance.of(scene.fleet.tube, arms, scene.flight.weather())
+    expect scene.poise.balance == Balance.of(scene.fleet.tube, arms, scene.flight.weather())
     expect scene.angle().to_degrees().abs() < 18.001
   }
 
@@ -148,7 +148,7 @@ test "reeling the middle of three kites leaves the school as if it had never bee
   for ms in [250, 0, 449] { scene.advance(ms) }
   expect scene.fleet.kites.size == 3
   scene.advance(1)
-  expect scene.fleet.tube == without.fleet.tube and scene.balance == without.balance
+  expect scene.fleet.tube == without.fleet.tube and scene.poise.balance == without.poise.balance
 }
 
 test "after any play, the school is soon drawn straight and at its tilt" (moves: List<Move>) {
@@ -159,7 +159,7 @@ test "after any play, the school is soon drawn straight and at its tilt" (moves:
   posture = rested.posture()
   floor = posture.place(point(200.0, 0.0)) - posture.place(point(-200.0, 0.0))
   expect floor.length().is_near(400.0, 0.001) and posture.tugs.is_empty()
-  expect floor.y.atan2(floor.x).to_degrees().is_near(F64(rested.balance.tilt) / 100.0, 0.001)
+  expect floor.y.atan2(floor.x).to_degrees().is_near(F64(rested.poise.balance.tilt) / 100.0, 0.001)
 }
 
 test "the first of three kites, or all of them, fly again to the same balance in a gale" {

@@ -82,11 +82,11 @@ pub fn Scene.forecast(self) -> Balance? { @forecast_in(@flight.weather()) }
 pub fn Scene.forecast_above(self) -> Balance? {
   claim if @phase() == :waiting { result is not none and @flight.meters() % 80 == 79 }
   claim if result is not none {
-    @phase() is :waiting | :stalled and not @balance_above.is_light()
+    @phase() is :waiting | :stalled and not @poise.balance_above.is_light()
   }
 
-  if not (@balance.is_light() and @flight.is_barred(@balance_above)) { return none }
-  @forecast_in(@flight.weather_above()) else @balance_above
+  if not (@poise.balance.is_light() and @flight.is_barred(@poise.balance_above)) { return none }
+  @forecast_in(@flight.weather_above()) else @poise.balance_above
 }
 
 fn Scene.forecast_in(self, weather: Weather) -> Balance? {
@@ -112,7 +112,7 @@ pub fn Scene.let_go(edit self) -> Piece? {
   claim if result is some(flung) {
     flung.knot == (old @grip)?.knot and @fleet.tube.flown == old @fleet.tube.flown + [flung]
   } else {
-    identical(@fleet, old @fleet) and @rocking == old @rocking
+    identical(@fleet, old @fleet) and @poise.rocking == old @poise.rocking
   }
 
   // The new kite stays out, and the others are left as they were.
@@ -125,8 +125,8 @@ pub fn Scene.let_go(edit self) -> Piece? {
   }
 
   // The forecast always comes true.
-  claim old @forecast() == if result is none { none } else { some(@balance) }
-  claim if old @forecast_above() is some(promised) { promised == @balance_above }
+  claim old @forecast() == if result is none { none } else { some(@poise.balance) }
+  claim if old @forecast_above() is some(promised) { promised == @poise.balance_above }
 
   // So does the warning: letting go takes just that many kites off offer.
   claim @fleet.on_offer().size == (old @fleet).on_offer().size - old @kites_at_stake()
@@ -150,7 +150,7 @@ fn Scene.launch(edit self, held: Grip, piece: Piece, posture: Posture) {
   aim = point(1.5 * held.start.x + 0.8 * recoil.x, -600.0 + recoil.y)
   perch = perch_among(@fleet.kites, @sky, aim, piece)
   if @fleet.launch(piece, Throw { hand: held.hand, recoil, joints, aim }, perch) {
-    reweigh(@fleet.tube, @flight, edit @balance, edit @balance_above, edit @rocking)
+    @poise.reweigh(@fleet.tube, @flight)
   }
 }
 
@@ -194,7 +194,7 @@ pub fn Scene.fly_again(edit self) {
   @news = if kites_left_home > 0 { News { kites_left_home } } else { none }
   @drop_grip()
   @fleet.fly_again(@posture(), @sky)
-  reweigh(@fleet.tube, @flight, edit @balance, edit @balance_above, edit @rocking)
+  @poise.reweigh(@fleet.tube, @flight)
 
   // The building twangs as it did when a hand let each kite go.
   for kite in offer {

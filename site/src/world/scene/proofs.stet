@@ -7,7 +7,7 @@ spec fn Scene.keeps_its_kites(self) -> Bool {
 }
 
 spec fn Scene.course(self) -> Course {
-  Course { flight: @flight, here: @balance, above: @balance_above }
+  Course { flight: @flight, here: @poise.balance, above: @poise.balance_above }
 }
 
 // No twang or kite has more than `ms` to wobble. Nor has the rocking that a kite will start as it
@@ -24,8 +24,8 @@ spec fn settles_for(before: Scene, after: Scene, ms: Int) -> Bool {
   changes >= 0 and every left in 0..=3700 {
     if before.settles_within(left) {
       after.settles_within(max(left - ms, 0))
-        and if changes == 0 and before.rocking.wobble.ends_within(left) {
-          after.rocking.wobble.ends_within(max(left - ms, 0))
+        and if changes == 0 and before.poise.rocking.wobble.ends_within(left) {
+          after.poise.rocking.wobble.ends_within(max(left - ms, 0))
         }
     }
   }
@@ -33,12 +33,12 @@ spec fn settles_for(before: Scene, after: Scene, ms: Int) -> Bool {
 
 // The rocking is `ms` nearer to its end.
 spec fn rocks_less(before: Scene, after: Scene, ms: Int) -> Bool {
-  after.rocking.wobble.age_ms == min(before.rocking.wobble.age_ms + ms, 3000)
+  after.poise.rocking.wobble.age_ms == min(before.poise.rocking.wobble.age_ms + ms, 3000)
 }
 
 // The last edge that it crosses may leave it rocking for three seconds.
 spec fn Scene.most_ms_to_rest(self) -> Int {
-  if @course().has_stopped() { return 3000 - @rocking.wobble.age_ms }
+  if @course().has_stopped() { return 3000 - @poise.rocking.wobble.age_ms }
   @course().most_ms_to_stop() + 3000
 }
 
@@ -57,7 +57,7 @@ spec fn drifts_for(before: Scene, after: Scene, ms: Int) -> Bool {
 fn Scene.after_frames(take self, frames: [u16]) -> Scene {
   spec needed = if every kite in (old @fleet).kites { kite.is_flying() } { 3000 } else { 3700 }
   claim if frames.sum(ms => Int(ms)) >= needed {
-    (result.rocking.tilt() == result.balance.tilt
+    (result.poise.rocking.tilt() == result.poise.balance.tilt
         or result.changes_of_air.count > old @changes_of_air.count)
       and result.twangs.is_empty()
       and every kite in result.fleet.kites { kite.is_flying() and kite.wobble.is_still() }
@@ -67,19 +67,21 @@ fn Scene.after_frames(take self, frames: [u16]) -> Scene {
   claim if (old self).keeps_its_kites()
       and result.flight.layer() == old @flight.layer()
       and frames.sum(ms => Int(ms)) >= 3000 {
-    result.rocking.wobble.is_still() and result.rocking.tilt() == result.balance.tilt
+    result.poise.rocking.wobble.is_still()
+      and result.poise.rocking.tilt() == result.poise.balance.tilt
   }
 
   // In any weather and with any kites, the school is at rest within 104 seconds.
   claim if (old self).keeps_its_kites() and frames.sum(ms => Int(ms)) >= 104_000 {
-    result.course().has_stopped() and result.rocking.wobble.is_still()
+    result.course().has_stopped() and result.poise.rocking.wobble.is_still()
   }
 
   // From then on, it keeps one height and one tilt.
   claim if (old self).keeps_its_kites()
       and (old self).course().has_stopped()
-      and (old @rocking).wobble.is_still() {
-    result.flight.altitude == old @flight.altitude and result.rocking.tilt() == old @balance.tilt
+      and (old @poise.rocking).wobble.is_still() {
+    result.flight.altitude == old @flight.altitude
+      and result.poise.rocking.tilt() == old @poise.balance.tilt
   }
 
   prove @settles_within(needed)

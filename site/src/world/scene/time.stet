@@ -39,7 +39,7 @@ fn Scene.step(edit self, ms: StepMs) {
   }
 
   // The class slides by the tilt that's drawn, and not by the one that the school is swinging to.
-  claim all_follow_the_floor(old @classroom, @classroom, @rocking, ms)
+  claim all_follow_the_floor(old @classroom, @classroom, @poise.rocking, ms)
 
   // The school flies by the kites that it has now, in the weather that it was in.
   claim follows_the_balance(
@@ -52,18 +52,16 @@ fn Scene.step(edit self, ms: StepMs) {
   claim counts_the_mornings(old @flight, @flight)
 
   // It never climbs to where it's too heavy to stay.
-  claim if @flight.altitude > old @flight.altitude { @balance.lift >= @balance.weight }
+  claim if @flight.altitude > old @flight.altitude { @poise.balance.lift >= @poise.balance.weight }
 
   kites_before = @fleet.kites.size
   @fleet.advance(ms)
-  if @fleet.kites.size != kites_before {
-    reweigh(@fleet.tube, @flight, edit @balance, edit @balance_above, edit @rocking)
-  }
+  if @fleet.kites.size != kites_before { @poise.reweigh(@fleet.tube, @flight) }
 
   @move_school(ms)
   @sky.weather = @flight.weather()
-  @rocking.advance(ms)
-  @classroom.advance(ms, @rocking)
+  @poise.advance(ms)
+  @classroom.advance(ms, @poise.rocking)
   for edit twang in @twangs { twang.wobble.advance(ms) }
   @twangs.retain(twang => not twang.wobble.is_still())
   if edit @news is some(news) { news.age_ms += ms }
@@ -76,13 +74,13 @@ fn Scene.step(edit self, ms: StepMs) {
 }
 
 fn Scene.move_school(edit self, ms: StepMs) {
-  claim follows_the_balance(old @flight, @flight, old @balance, old @balance_above, ms)
+  claim follows_the_balance(old @flight, @flight, old @poise.balance, old @poise.balance_above, ms)
   claim counts_the_mornings(old @flight, @flight)
   claim runs_its_course((old self).course(), @course(), ms)
 
   // Only a change of air rocks the school, and one that has stopped meets none.
   claim if @flight.layer() == old @flight.layer() {
-    @rocking == old @rocking and @changes_of_air.count == old @changes_of_air.count
+    @poise.rocking == old @poise.rocking and @changes_of_air.count == old @changes_of_air.count
   } else {
     @changes_of_air.count > old @changes_of_air.count and not (old self).course().has_stopped()
   }
@@ -90,13 +88,13 @@ fn Scene.move_school(edit self, ms: StepMs) {
   claim identical(@twangs, old @twangs) and identical(@classroom, old @classroom)
 
   before = copy @flight
-  @flight.advance(ms, @balance, @balance_above)
+  @flight.advance(ms, @poise.balance, @poise.balance_above)
   if @flight.layer() != before.layer() {
     @changes_of_air = proof_only(Tally { count: @changes_of_air.count + 1 })
-    reweigh(@fleet.tube, @flight, edit @balance, edit @balance_above, edit @rocking)
+    @poise.reweigh(@fleet.tube, @flight)
   } else if @flight.morning != before.morning {
     // The street is calm on every morning, so only the air above is new.
-    @balance_above = Balance.of(@fleet.tube, arms, @flight.weather_above())
+    @poise.reweigh_above(@fleet.tube, @flight)
   }
 
   // The kites are the same on both sides of an edge, so the school goes on the way it was going.
