@@ -9,7 +9,7 @@ const planes = 14
 const glide_seconds = 9.0
 
 pub fn paint(pen: Pen, scene: Scene, posture: Posture) {
-  presence = ease(scene.height, 3600.0, 3950.0)
+  presence = ease(scene.drawn.height_units, 3600.0, 3950.0)
   if presence == 0.0 { return }
   for plane in 0..planes {
     side = if plane % 2 == 0 { -1.0 } else { 1.0 }

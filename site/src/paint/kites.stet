@@ -16,7 +16,7 @@ pub fn paint(pen: Pen, scene: Scene, posture: Posture, target: Target?) {
     joints = kite.joints(scene.sky, posture.joints(piece.from, piece.to))
     outline = joints[..kite.outline.size]
     is_chosen = target == :kite(piece.knot)
-    color = if is_chosen { "white" } else { string_color(scene.height) }
+    color = if is_chosen { "white" } else { string_color(scene.drawn.height_units) }
     (knot, strain) = (posture.joint(piece.knot), kite.strain(scene.sky))
     if strain > 0.0 {
       paint_taut_string(pen, knot, middle_of(outline), strain, is_chosen)

@@ -24,7 +24,7 @@ pub fn paint(pen: Pen, scene: Scene) {
 // The school is drawn 40 m tall, and is all in one weather. So an edge slows down as it nears the
 // roof, and sweeps past the whole building when it's crossed.
 fn lower_edge(scene: Scene, layer: Int) -> F64 {
-  ahead = F64(layer) * layer_depth - scene.height
+  ahead = F64(layer) * layer_depth - scene.drawn.height_units
   coming = mix(over_the_roof, scene.sky.camera.top(), (max(ahead, 0.0) / layer_depth).powi(2))
-  mix(coming, under_the_yard - ahead, (scene.layer - F64(layer - 1)).clamp(0.0, 1.0))
+  mix(coming, under_the_yard - ahead, (scene.drawn.layer - F64(layer - 1)).clamp(0.0, 1.0))
 }

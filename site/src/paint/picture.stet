@@ -28,27 +28,28 @@ pub fn Easel.on(canvas: HTMLCanvasElement) -> Easel? {
 
 pub fn Easel.paint(self, scene: Scene, target: Target?) {
   (pen, camera, posture) = (@pen, scene.sky.camera, scene.posture())
+  height = scene.drawn.height_units
   @aim(camera)
-  sunrise.paint(pen, scene.sky, scene.height)
-  town.paint(pen, scene.sky, scene.height)
-  clouds.paint(pen, scene.sky, scene.height)
+  sunrise.paint(pen, scene.sky, height)
+  town.paint(pen, scene.sky, height)
+  clouds.paint(pen, scene.sky, height)
   layers.paint(pen, scene)
   school.paint(pen, scene, posture)
   if scene.flight.weather().is_downpour { rain.paint_runoff(pen, scene.sky, posture) }
   kites.paint(pen, scene, posture, target)
   homework.paint(pen, scene, posture)
-  street.paint(pen, @blurs[0], scene.sky, scene.height)
+  street.paint(pen, @blurs[0], scene.sky, height)
   paint_over_street(pen, scene, posture, target)
   street.paint_threads(pen, scene, posture)
   school.paint_hand(pen, scene, posture, target)
-  rain.paint(pen, scene.sky, scene.height)
-  @bloom(1.0 - 0.85 * sunrise.daylight(scene.height))
+  rain.paint(pen, scene.sky, height)
+  @bloom(1.0 - 0.85 * sunrise.daylight(height))
 }
 
 // The street has to be painted after what it mirrors, and so covers any of that which has been
 // pulled below the curb. This paints that part again.
 fn paint_over_street(pen: Pen, scene: Scene, posture: Posture, target: Target?) {
-  (camera, top) = (scene.sky.camera, scene.height + street.curb)
+  (camera, top) = (scene.sky.camera, scene.drawn.height_units + street.curb)
   if top >= camera.bottom() { return }
   pen.save()
   pen.begin_path()

@@ -72,15 +72,16 @@ pub fn paint_threads(pen: Pen, scene: Scene, posture: Posture) {
   for link in 0..schoolhouse.links.size by 5 {
     if schoolhouse.joints[link].y < -1.0 { continue }
     top = posture.joint(link) + point(0.0, curb)
-    foot = point(top.x, 2.0 * (scene.height + curb) - top.y)
+    foot = point(top.x, 2.0 * (scene.drawn.height_units + curb) - top.y)
     gap = foot.y - top.y
-    strain = (scene.height + 60.0 * scene.looseness) / mix(45.0, 190.0, scatter(link, 31))
+    strain = (scene.drawn.height_units + 60.0 * scene.drawn.looseness)
+      / mix(45.0, 190.0, scatter(link, 31))
     if gap < 4.0 or strain > 1.4 { continue }
     left = 1.0 - ease(strain, 1.0, 1.4)
     waist = top.toward(foot, 0.5)
       + point(4.0 * strain * (scene.sky.seconds * 24.0 + F64(link)).sin(), 0.0)
     hue = schoolhouse.links[link].part.hue
-    pen.global_alpha = mix(0.22, 1.0, scene.looseness)
+    pen.global_alpha = mix(0.22, 1.0, scene.drawn.looseness)
     for end in [top, foot] {
       trace_path(pen, [end, end.toward(waist, left)])
       neon.stroke_neon(pen, hue, width: max(4.0 - gap / 110.0, 1.8))

@@ -28,7 +28,7 @@ const tube_radius = 2.5
 
 // The marks of each child and then of each desk, on the stage.
 pub fn of_class(scene: Scene, posture: Posture) -> List<List<Mark>> {
-  excitement = max(ease(posture.angle.abs(), 0.02, 0.08), scene.looseness)
+  excitement = max(ease(posture.angle.abs(), 0.02, 0.08), scene.drawn.looseness)
   walls = between_walls(posture)
   var figures = List<List<Mark>>()
   for i, child in scene.classroom.children {

@@ -32,7 +32,7 @@ test "a kite strains just while the wind is on the side of its knot, and most in
 
 test "a school that has torn loose is drawn off the street, at its flight's height" {
   scene = first_morning(5)
-  expect scene.phase() == :arrived and scene.height.is_near(4000.0, 0.1)
+  expect scene.phase() == :arrived and scene.drawn.height_units.is_near(4000.0, 0.1)
   expect scene.posture().place(point(0.0, 0.0)).y < -59.9
 }
 

@@ -8,13 +8,15 @@ import ../rules/weather as weathers { Weather }
 import ../rules/wobble { StepMs, Wobble, max_step_ms }
 import ./blueprint { Part, arms, schoolhouse }
 import ./camera { Camera }
+import ./drawn_flight { DrawnFlight }
 import ./fleet {
   Fleet, a_fling_costs_the_kites_at_stake, flying_again_undoes_a_reeling, has_flown_again,
   has_moved_on, is_all_reeled, is_reeled_at, perch_among, remembers, time_adds_up,
 }
-import ./geometry { Point, middle_of, mix, point }
+import ./geometry { Point, middle_of, point }
 import ./grip { Grip }
 import ./kite { Kite, Throw }
+import ./news { News }
 import ./poise { Poise }
 import ./posture { Posture, Tug }
 import ./sky { Sky }
@@ -24,9 +26,6 @@ part scene/moves, scene/time, scene/proofs
 // A bulge that has been let go, and is shivering away.
 data Twang { tug: Tug, wobble: Wobble = Wobble.plucked() }
 
-// Flying again has just left so many kites home.
-pub data News { kites_left_home: Int, age_ms: Int = 0 }
-
 // A count that only proofs keep. As spec data it has no limit, where an Int could overflow.
 spec data Tally { count: Int }
 
@@ -35,16 +34,10 @@ pub type Scene {
   pub readonly fleet: Fleet,
   pub readonly poise: Poise,
   pub readonly flight: Flight = Flight(),
+  pub readonly drawn: DrawnFlight = DrawnFlight {},
   pub readonly classroom: Classroom = Classroom(),
   pub readonly grip: Grip? = none,
   pub readonly news: News? = none,
-
-  // These follow the flight's altitude, layer and strain a little late, so that nothing starts
-  // with a jerk.
-  pub readonly height: F64 = 0.0,
-  pub readonly layer: F64 = 0.0,
-  pub readonly looseness: F64 = 0.0,
-
   twangs: List<Twang> = [],
 
   // How many edges between layers it has crossed. Each one rocks the school anew, so the claims
@@ -106,5 +99,5 @@ pub fn Scene.angle(self) -> F64 { (F64(@poise.rocking.tilt()) / 100.0).to_radian
 pub fn Scene.posture(self) -> Posture {
   var tugs = @twangs.map(twang => Tug { ..twang.tug, by: twang.tug.by * twang.wobble.swing(230.0) })
   if @grip is some(held) { tugs.push(held.tug()) }
-  Posture(@angle(), @looseness, tugs)
+  Posture(@angle(), @drawn.looseness, tugs)
 }

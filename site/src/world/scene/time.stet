@@ -1,9 +1,6 @@
 // What the passing of time does to the scene.
 part of scene
 
-const camera_lag_ms = 350.0
-const news_ms = 4000
-
 pub fn Scene.advance(edit self, ms: Int) {
   require ms >= 0
   claim has_moved_on(old @fleet, @fleet, ms)
@@ -64,13 +61,8 @@ fn Scene.step(edit self, ms: StepMs) {
   @classroom.advance(ms, @poise.rocking)
   for edit twang in @twangs { twang.wobble.advance(ms) }
   @twangs.retain(twang => not twang.wobble.is_still())
-  if edit @news is some(news) { news.age_ms += ms }
-  if @news?.age_ms is some(age) and age >= news_ms { @news = none }
-
-  catching_up = F64(ms) / camera_lag_ms
-  @height = mix(@height, F64(@flight.altitude) / 1000.0, catching_up)
-  @layer = mix(@layer, F64(@flight.layer()), catching_up)
-  @looseness = mix(@looseness, F64(@flight.strain_ms) / F64(flight.tearing_ms), catching_up)
+  @news = @news?.after(ms)
+  @drawn.follow(@flight, ms)
 }
 
 fn Scene.move_school(edit self, ms: StepMs) {
