@@ -1,5 +1,6 @@
 // Paints the layers of weather, each of which comes down the window as the school climbs to it.
 import browser
+import ../rules/flight { units_per_meter }
 import ../rules/weather { Weather, layer_meters, top_layer }
 import ../world/geometry { mix }
 import ../world/scene { Scene }
@@ -7,7 +8,7 @@ import ./brush { Band, Pen }
 import ./rain
 import ./wind
 
-const layer_depth = 10.0 * F64(layer_meters)
+const layer_units = F64(layer_meters * units_per_meter)
 const over_the_roof = -370.0
 const under_the_yard = 190.0
 
@@ -24,7 +25,7 @@ pub fn paint(pen: Pen, scene: Scene) {
 // The school is drawn 40 m tall, and is all in one weather. So an edge slows down as it nears the
 // roof, and sweeps past the whole building when it's crossed.
 fn lower_edge(scene: Scene, layer: Int) -> F64 {
-  ahead = F64(layer) * layer_depth - scene.drawn.height_units
-  coming = mix(over_the_roof, scene.sky.camera.top(), (max(ahead, 0.0) / layer_depth).powi(2))
+  ahead = F64(layer) * layer_units - scene.drawn.height_units
+  coming = mix(over_the_roof, scene.sky.camera.top(), (max(ahead, 0.0) / layer_units).powi(2))
   mix(coming, under_the_yard - ahead, (scene.drawn.layer - F64(layer - 1)).clamp(0.0, 1.0))
 }

@@ -1,5 +1,6 @@
 // Paints one whole frame, from the back to the front.
 import browser
+import ../world/blueprint { yard_depth }
 import ../world/camera { Camera }
 import ./brush { Pen, copy_halved, resize, scratch_pen }
 import ../world/posture { Posture }
@@ -49,7 +50,7 @@ pub fn Easel.paint(self, scene: Scene, target: Target?) {
 // The street has to be painted after what it mirrors, and so covers any of that which has been
 // pulled below the curb. This paints that part again.
 fn paint_over_street(pen: Pen, scene: Scene, posture: Posture, target: Target?) {
-  (camera, top) = (scene.sky.camera, scene.drawn.height_units + street.curb)
+  (camera, top) = (scene.sky.camera, scene.drawn.height_units + yard_depth)
   if top >= camera.bottom() { return }
   pen.save()
   pen.begin_path()

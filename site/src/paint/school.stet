@@ -1,8 +1,8 @@
 // Paints what's left of the schoolhouse, and the piece that's being pulled out of it.
 import browser
 import math { tau }
-import ../world/blueprint { schoolhouse }
-import ../world/geometry { Point, divide, line }
+import ../world/blueprint { schoolhouse, yard_depth }
+import ../world/geometry { Point, divide, line, point }
 import ../world/posture { Posture }
 import ../world/scene { Scene, Target }
 import ./brush { Pen, disc, fill_path, stroke, trace_path }
@@ -19,12 +19,14 @@ const backing = divide(
   240,
 )
 
-const yard = divide(line([(-358, 5), (358, 5)]), 40)
+const yard_thickness = 8.0
+const yard_middle = yard_depth - yard_thickness / 2.0
+const yard = divide([point(-358.0, yard_middle), point(358.0, yard_middle)], 40)
 
 pub fn paint(pen: Pen, scene: Scene, posture: Posture) {
   fill_path(pen, backing.map(at => posture.place(at)), "rgb(27 12 52 / 0.93)")
   trace_path(pen, yard.map(at => posture.place(at)))
-  stroke(pen, "#31205a", 8.0)
+  stroke(pen, "#31205a", yard_thickness)
   children.paint_lamplight(pen, posture)
   paint_standing(pen, scene, posture, is_lit: false)
   children.paint(pen, scene, posture)

@@ -1,21 +1,19 @@
 // Paints the wet street, which mirrors whatever has been painted above it.
 import browser
 import math { tau }
-import ../world/blueprint { schoolhouse }
+import ../world/blueprint { schoolhouse, yard_depth }
 import ../world/geometry { ease, mix, point }
-import ../world/posture { Posture }
+import ../world/posture { Posture, hover_height }
 import ../world/scene { Scene }
 import ../world/sky { Sky }
 import ./brush { Pen, copy_halved, disc, fill_band, scatter, stroke, trace_path }
 import ./neon
 
-// The street lies just under the yard.
-pub const curb = 9.0
 const ripple_depth = 3.0
 
 // `mirror` is a scratch canvas.
 pub fn paint(pen: Pen, mirror: Pen, sky: Sky, height: F64) {
-  (camera, top) = (sky.camera, height + curb)
+  (camera, top) = (sky.camera, height + yard_depth)
   if top >= camera.bottom() { return }
   paint_reflection(pen, mirror, sky, top)
   asphalt = pen.create_linear_gradient(0, top, 0, top + 420.0)
@@ -69,19 +67,19 @@ fn paint_splashes(pen: Pen, sky: Sky, top: F64) {
 // Threads of light join the building to its reflection. They thin as it pulls away, and then snap
 // one by one, and each half springs back to its own end.
 pub fn paint_threads(pen: Pen, scene: Scene, posture: Posture) {
+  (height, looseness) = (scene.drawn.height_units, scene.drawn.looseness)
   for link in 0..schoolhouse.links.size by 5 {
     if schoolhouse.joints[link].y < -1.0 { continue }
-    top = posture.joint(link) + point(0.0, curb)
-    foot = point(top.x, 2.0 * (scene.drawn.height_units + curb) - top.y)
+    top = posture.joint(link) + point(0.0, yard_depth)
+    foot = point(top.x, 2.0 * (height + yard_depth) - top.y)
     gap = foot.y - top.y
-    strain = (scene.drawn.height_units + 60.0 * scene.drawn.looseness)
-      / mix(45.0, 190.0, scatter(link, 31))
+    strain = (height + hover_height * looseness) / mix(45.0, 190.0, scatter(link, 31))
     if gap < 4.0 or strain > 1.4 { continue }
     left = 1.0 - ease(strain, 1.0, 1.4)
     waist = top.toward(foot, 0.5)
       + point(4.0 * strain * (scene.sky.seconds * 24.0 + F64(link)).sin(), 0.0)
     hue = schoolhouse.links[link].part.hue
-    pen.global_alpha = mix(0.22, 1.0, scene.drawn.looseness)
+    pen.global_alpha = mix(0.22, 1.0, looseness)
     for end in [top, foot] {
       trace_path(pen, [end, end.toward(waist, left)])
       neon.stroke_neon(pen, hue, width: max(4.0 - gap / 110.0, 1.8))

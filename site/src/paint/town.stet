@@ -1,11 +1,11 @@
 // Paints the town, which slides down the window as the schoolhouse climbs.
 import browser
+import ../world/blueprint { yard_depth }
 import ../world/camera { Camera }
 import ../world/geometry { point }
 import ../world/sky { Sky }
 import ./brush { Pen, disc, rgb, scatter }
 import ./signs { Sign }
-import ./street
 
 const tower_width = 160.0
 const mast_height = 130.0
@@ -90,7 +90,7 @@ fn paint_skyline(pen: Pen, camera: Camera, ground: F64, salt: Int, color: Str) {
 fn paint_tower(pen: Pen, tower: Tower, salt: Int, seconds: F64) {
   left = -tower_width / 2.0
   pen.fill_style = "#0b0720"
-  pen.fill_rect(left, -tower.height, tower_width, tower.height + street.curb)
+  pen.fill_rect(left, -tower.height, tower_width, tower.height + yard_depth)
   pen.fill_rect(left - 6.0, -tower.height, tower_width + 12.0, 10)
   pen.fill_rect(-2, -tower.height - mast_height, 4, mast_height)
   disc(

@@ -6,7 +6,11 @@ import ./wobble { StepMs }
 
 pub const summit = 4_000_000
 pub const tearing_ms = 1800
-const altitude_per_meter = 10_000
+
+// This is the scale of heights. The tube's meters are lengths along it, with a scale of their own.
+pub const units_per_meter = 10
+const altitude_per_unit = 1000
+const altitude_per_meter = units_per_meter * altitude_per_unit
 const layer_depth = layer_meters * altitude_per_meter
 
 pub type Phase = parked | tearing | climbing | stalled | waiting | sinking | arrived
@@ -27,6 +31,8 @@ pub fn Flight.new() -> Flight { Flight {} }
 pub fn Flight.is_loose(self) -> Bool { @strain_ms == tearing_ms }
 
 pub fn Flight.meters(self) -> Int { @altitude / altitude_per_meter }
+
+pub fn Flight.units(self) -> F64 { F64(@altitude) / F64(altitude_per_unit) }
 
 pub fn Flight.layer(self) -> Layer {
   claim 80 * result <= @meters() and (@meters() < 80 * (result + 1) or result == 4)

@@ -9,6 +9,9 @@ import ./geometry { Point, divide, length_of, line, point, ring }
 pub const link_length = 4.0
 pub const half_width = 360.0
 
+// The yard is painted down to this far below the floor, where it rests on the street.
+pub const yard_depth = 9.0
+
 // The parts are listed from left to right, which is how the arrow keys go through them.
 pub table Part | label: Str         | hue: Int {
   flag         | "the flag"         | 355

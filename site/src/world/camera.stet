@@ -1,12 +1,13 @@
 // Fits the stage to a window. The stage travels with the schoolhouse, and its origin is where the
 // middle of the floor rests. Screen positions are in CSS pixels.
+import ./blueprint { yard_depth }
 import ./geometry { Point, point }
 
 const least_width = 840.0
 const least_height = 920.0
 
-// The yard is painted this far below the floor.
-const yard_depth = 10.0
+// The dashboard stays this far below the floor, which is one unit clear of the yard.
+const room_below_floor = yard_depth + 1.0
 
 // `covered` is how much of the bottom of the window the dashboard needs.
 pub data Camera { width: F64 = 1280.0, height: F64 = 800.0, covered: F64 = 0.0 }
@@ -22,7 +23,7 @@ fn Camera.floor_share(self) -> F64 {
 pub fn Camera.stage_height(self) -> F64 {
   // A window that's too small for the dashboard still shows something of the school.
   clear = max(@height - @covered, @height / 4.0)
-  min(@height, clear / (@floor_share() + yard_depth / least_height))
+  min(@height, clear / (@floor_share() + room_below_floor / least_height))
 }
 
 pub fn Camera.scale(self) -> F64 { min(@width / least_width, @stage_height() / least_height) }
@@ -30,8 +31,6 @@ pub fn Camera.scale(self) -> F64 { min(@width / least_width, @stage_height() / l
 pub fn Camera.origin(self) -> Point { point(@width / 2.0, @stage_height() * @floor_share()) }
 
 pub fn Camera.to_stage(self, on_screen: Point) -> Point { (on_screen - @origin()) / @scale() }
-
-pub fn Camera.to_screen(self, on_stage: Point) -> Point { on_stage * @scale() + @origin() }
 
 // These are the edges of the window on the stage. The left one is minus the right.
 pub fn Camera.top(self) -> F64 { -@origin().y / @scale() }

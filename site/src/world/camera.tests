@@ -1,5 +1,8 @@
 import ./blueprint { schoolhouse }
 
+// Where the canvas paints a point of the stage.
+fn Camera.to_screen(self, on_stage: Point) -> Point { on_stage * @scale() + @origin() }
+
 test "the whole schoolhouse fits a desktop, and a phone either way up" {
   (width, height) = each((1280.0, 800.0), (390.0, 800.0), (800.0, 360.0))
   camera = Camera { width, height }

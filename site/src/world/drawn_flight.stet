@@ -19,7 +19,7 @@ pub data DrawnFlight {
 
 pub fn DrawnFlight.follow(edit self, flight: Flight, ms: StepMs) {
   catching_up = F64(ms) / lag_ms
-  @height_units = mix(@height_units, F64(flight.altitude) / 1000.0, catching_up)
+  @height_units = mix(@height_units, flight.units(), catching_up)
   @layer = mix(@layer, F64(flight.layer()), catching_up)
   @looseness = mix(@looseness, F64(flight.strain_ms) / F64(tearing_ms), catching_up)
 }

@@ -3,7 +3,9 @@
 import ./blueprint { schoolhouse }
 import ./geometry { Point, point, polar }
 
-const hover_height = 60.0
+// A building that has torn loose is drawn this far above its place on the stage.
+pub const hover_height = 60.0
+
 const tug_spread = 130.0
 
 // Twangs add up, and without a limit enough of them at once would fold the building over itself.
