@@ -3,27 +3,24 @@ import widgets/dialog
 import widgets/shortcuts { Command }
 import ./play
 
-type Action =
-  | previous_part
-  | next_part
-  | stretch
-  | fling
-  | drop
-  | previous_kite
-  | next_kite
-  | reel
-  | reel_all
-  | fly_again
-  | help
+type Action = arrow(play.Arrow) | drop | reel | reel_all | fly_again | help
 
 const commands = [
-  Command { id: Action.previous_part, label: "Pinch a part to the left", keys: "left" },
-  Command { id: Action.next_part, label: "Pinch a part to the right", keys: "right" },
-  Command { id: Action.stretch, label: "Stretch it further", keys: "down" },
-  Command { id: Action.fling, label: "Fling it", keys: "up" },
+  Command { id: Action.arrow(:pinch(-1)), label: "Pinch a part to the left", keys: "left" },
+  Command { id: Action.arrow(:pinch(1)), label: "Pinch a part to the right", keys: "right" },
+  Command { id: Action.arrow(:stretch), label: "Stretch it further", keys: "down" },
+  Command { id: Action.arrow(:fling), label: "Fling it", keys: "up" },
   Command { id: Action.drop, label: "Put it back", keys: "escape" },
-  Command { id: Action.previous_kite, label: "Choose a kite tied to the left", keys: "shift+left" },
-  Command { id: Action.next_kite, label: "Choose a kite tied to the right", keys: "shift+right" },
+  Command {
+    id: Action.arrow(:choose_kite(-1)),
+    label: "Choose a kite tied to the left",
+    keys: "shift+left",
+  },
+  Command {
+    id: Action.arrow(:choose_kite(1)),
+    label: "Choose a kite tied to the right",
+    keys: "shift+right",
+  },
   Command { id: Action.reel, label: "Reel in that kite, or the newest", keys: "backspace" },
   Command { id: Action.reel_all, label: "Reel in every kite", keys: "r" },
   Command { id: Action.fly_again, label: "Fly it again", keys: "f" },
@@ -36,13 +33,8 @@ var is_help_open = false
 pub fn press(event: KeyEvent) {
   chosen = @listener.press(event, commands) else return
   match chosen {
-    :previous_part => play.pinch_next_part(-1)
-    :next_part => play.pinch_next_part(1)
-    :stretch => play.stretch_by_key()
-    :fling => play.fling_by_key()
+    :arrow(arrow) => play.press_arrow(arrow)
     :drop => play.drop_grip()
-    :previous_kite => play.choose_next_kite(-1)
-    :next_kite => play.choose_next_kite(1)
     :reel => if not event.repeat { play.reel_by_key() }
     :reel_all => play.reel_all()
     :fly_again => play.fly_again()

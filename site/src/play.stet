@@ -9,7 +9,8 @@ import ./world/scene as scenes { Scene, Target }
 const mouse_reach = 26.0
 const finger_reach = 36.0
 
-// A press that's this near to one that reeled in a kite is part of a double click.
+// A press that comes this soon after one that reeled in a kite, and this near to it, is part of a
+// double click.
 const double_click_ms = 500.0
 const double_click_pixels = 20.0
 
@@ -30,8 +31,10 @@ pub live target: Target? = match @aim {
   else => none
 }
 
-// The pointer that holds the tube. Any other is ignored until it lets go.
-var holder: Int? = none
+// Whose hand is on the tube, or would be at the next pinch. A pointer takes over from the keys by
+// pinching, and then the arrows and any other pointer are ignored until it lets go.
+type Holder = keys | pointer(id: Int)
+var holder = Holder.keys
 
 // The latest presses that reeled in a kite, with their places in pixels.
 data Click { at: Point, ms: F64 }
@@ -50,7 +53,9 @@ pub fn advance(ms: Int, camera: Camera) {
 
   (was_loose, was_at_summit) = (@scene.flight.is_loose(), @scene.phase() == :arrived)
   @scene.advance(ms)
-  carry_grip_of_keys()
+
+  // No pointer holds the keys' hand in one place, so it rides along with the link that it pinched.
+  if @holder == :keys { @scene.carry_grip() }
   if @scene.flight.is_loose() and not was_loose { sound.school_bell() }
   if @scene.phase() == :arrived and not was_at_summit { sound.sunrise() }
 }
@@ -62,7 +67,7 @@ fn target_at(at: Point, reach: F64) -> Target? {
 }
 
 pub fn press(event: PointerEvent) {
-  if event.button != 0 or @holder is not none { return }
+  if event.button != 0 or @holder is :pointer(_) { return }
   @aim = :nowhere
   @scene.drop_grip()
   match target_at(place_of(event), if event.touch { finger_reach } else { mouse_reach }) {
@@ -70,14 +75,14 @@ pub fn press(event: PointerEvent) {
       reel_by_click(knot, Click { at: point(event.x, event.y), ms: event.time_stamp })
     some(:link(link)) => {
       @scene.pinch(link, place_of(event))
-      @holder = event.id
+      @holder = :pointer(event.id)
     }
     none => {}
   }
 }
 
 pub fn move(event: PointerEvent) {
-  if @holder == event.id {
+  if @holder == :pointer(event.id) {
     pull_to(place_of(event))
   } else if @scene.grip is none and not event.touch {
     @aim = :mouse(place_of(event))
@@ -87,11 +92,11 @@ pub fn move(event: PointerEvent) {
 pub fn leave() { @aim = :nowhere }
 
 pub fn release(event: PointerEvent) {
-  if @holder == event.id { let_go() }
+  if @holder == :pointer(event.id) { let_go() }
 }
 
 pub fn cancel(event: PointerEvent) {
-  if @holder == event.id { drop_grip() }
+  if @holder == :pointer(event.id) { drop_grip() }
 }
 
 fn links_held() -> Int { @scene.held_piece()?.size() else 0 }
@@ -103,19 +108,31 @@ fn pull_to(hand: Point) {
 }
 
 fn let_go() {
-  @holder = none
+  @holder = :keys
   if @scene.let_go() is some(piece) { sound.twang(piece.size()) }
 }
 
 pub fn drop_grip() {
-  @holder = none
+  @holder = :keys
   if @aim is :kite(_) { @aim = :nowhere }
   @scene.drop_grip()
 }
 
+// What an arrow key does. A direction is -1 for left and 1 for right.
+pub type Arrow = pinch(direction: Int) | stretch | fling | choose_kite(direction: Int)
+
+pub fn press_arrow(arrow: Arrow) {
+  if @holder != :keys { return }
+  match arrow {
+    :pinch(direction) => pinch_next_part(direction)
+    :stretch => stretch_by_key()
+    :fling => let_go()
+    :choose_kite(direction) => choose_next_kite(direction)
+  }
+}
+
 // Goes left or right to the next part that's still standing.
-pub fn pinch_next_part(direction: Int) {
-  if @holder is not none { return }
+fn pinch_next_part(direction: Int) {
   @aim = :nowhere
   for _ in Part.all {
     @part = Part.all[(Int(@part) + direction).floor_mod(Part.all.size)]
@@ -123,23 +140,18 @@ pub fn pinch_next_part(direction: Int) {
   }
 }
 
-// No pointer holds the keys' hand in one place, so it rides along with the link that it pinched.
-fn carry_grip_of_keys() {
-  if @holder is not none { return }
-  grip = @scene.grip else return
-  start = @scene.posture().joint(grip.knot)
-  @scene.pinch(grip.knot, start)
-  @scene.pull_to(start + grip.pull())
-}
-
-pub fn stretch_by_key() {
-  if @holder is not none { return }
+fn stretch_by_key() {
   if @scene.grip is none { pinch_next_part(1) }
   if @scene.grip is some(grip) { pull_to(grip.hand + stretch_per_key) }
 }
 
-pub fn fling_by_key() {
-  if @holder is none { let_go() }
+// Goes to the kite that's tied next to the left or the right.
+fn choose_next_kite(direction: Int) {
+  knots = flying_knots().sorted_by(knot => (direction * arms[knot], direction * knot))
+  if knots.is_empty() { return }
+  @scene.drop_grip()
+  chosen = knots.find_where(knot => @aim == :kite(knot)) else -1
+  @aim = :kite(knots[(chosen + 1) % knots.size])
 }
 
 fn reel(knot: Int) {
@@ -160,15 +172,6 @@ fn reel_by_click(knot: Int, click: Click) {
 // The knots of the kites that aren't on their way home, from the oldest to the newest.
 fn flying_knots() -> List<Int> {
   @scene.fleet.kites.filter_map(kite => if kite.is_flying() { Int(kite.piece.knot) } else { none })
-}
-
-// Goes to the kite that's tied next to the left or the right.
-pub fn choose_next_kite(direction: Int) {
-  knots = flying_knots().sorted_by(knot => (direction * arms[knot], direction * knot))
-  if @holder is not none or knots.is_empty() { return }
-  @scene.drop_grip()
-  chosen = knots.find_where(knot => @aim == :kite(knot)) else -1
-  @aim = :kite(knots[(chosen + 1) % knots.size])
 }
 
 pub fn reel_by_key() {

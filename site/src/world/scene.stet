@@ -62,7 +62,7 @@ pub type Scene {
     identical(@fleet.last_reeled, old @fleet.last_reeled)
   }
   // Neither time nor reeling moves the hand.
-  claim every method except [pinch, pinch_part, pull_to, drop_grip, let_go, fly_again] {
+  claim every method except [pinch, pinch_part, pull_to, carry_grip, drop_grip, let_go, fly_again] {
     identical(@grip, old @grip)
   }
   // Only a new kite or the passing of time touches the rocking.

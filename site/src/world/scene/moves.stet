@@ -66,6 +66,16 @@ pub fn Scene.pull_to(edit self, hand: Point) {
   if edit @grip is some(held) { held.hand = hand }
 }
 
+// Moves the hand along with the link that it pinched, and keeps its pull.
+pub fn Scene.carry_grip(edit self) {
+  claim @grip?.knot == (old @grip)?.knot
+  claim identical(self, Scene { ..old self, grip: @grip })
+
+  held = @grip else return
+  start = @posture().joint(held.knot)
+  @grip = Grip { knot: held.knot, start, hand: start + held.pull() }
+}
+
 // The piece that would fly if the hand let go now.
 pub fn Scene.held_piece(self) -> Piece? {
   held = try @grip
