@@ -50,6 +50,12 @@ canvas.pinching { cursor: grabbing; }
 }
 .banner p { margin: 0.7em 0 0; font-size: clamp(0.85em, 2.2vh, 1.3em); color: #cdbff5; }
 
+/* In a tall window, this puts the title between the town's signs and the school's spire. */
+@media (max-aspect-ratio: 2/3) {
+  .banner { --headline: 9vw; top: max(0.5em, 0.66 * var(--stage) - 87vw); }
+  .banner p { font-size: 3.6vw; }
+}
+
 .finale { color: #47155c; text-shadow: 0 0 0.15em #fff2c8, 0 0 0.6em #fff2c8; animation: dawn 2s; }
 @keyframes dawn { from { opacity: 0; } }
 
@@ -57,6 +63,19 @@ dialog.help { background: #1b1040; border-color: rgb(190 160 255 / 0.3); }
 dialog.help h2 { outline: none; }
 dialog.help p { color: #e6dcff; }
 
+/* The dashboard has five layouts. Where several apply, a later one overrides an earlier one.
+
+     Wide       a desktop                     any window that's none of those below
+     Stacked    a tablet or an upright phone  up to 900 px wide
+     Short      a phone on its side           up to 520 px high, or stacked and up to 680 px high
+     Small      a small phone                 short, and up to 660 px wide
+     Squeezed   the smallest windows          small, and up to 480 px high
+
+   Two more things go by the room that there is in any layout, and come last: the buttons' captions
+   and the lines of advice. Comments give sizes in px for 16 px text, so 56.25em is 900 px.
+   test/fit.mjs tries both sides of each size. */
+
+/* Wide: the weather lies above one row of gauges, ledger and buttons. */
 .dashboard {
   --gap: 0.5rem;
   position: absolute;
@@ -72,14 +91,13 @@ dialog.help p { color: #e6dcff; }
    row is only used in the air, where the school hovers clear of the rest of it. */
 .words {
   --headline: min(9vw, 7vh);
-  --lines: 1;
   --padding: 0.35rem;
   display: flex;
   flex-direction: column;
   justify-content: flex-end;
   align-items: center;
   gap: var(--gap);
-  height: calc(var(--lines) * 1lh + 2 * var(--padding) + var(--gap) + max(1.3em, 0.55 * var(--headline)));
+  height: calc(var(--lines, 1) * 1lh + 2 * var(--padding) + var(--gap) + max(1.3em, 0.55 * var(--headline)));
   font-size: 1.1em;
 }
 .notices { display: flex; flex-wrap: wrap-reverse; justify-content: center; gap: 0.2rem 0.4rem; }
@@ -138,6 +156,18 @@ dialog.help p { color: #e6dcff; }
 .level-zone { left: 50%; translate: -50%; outline: 1.5px solid var(--green); outline-offset: 3px; }
 .marble { width: 0.5rem; translate: -50%; scale: 1.3; }
 
+/* A block below sets --unseen, to nothing, on words that only a screen reader should get. While it
+   isn't set, these values are invalid, and so the words show as usual. */
+.caption, .layer dt {
+  position: var(--unseen) absolute;
+  width: var(--unseen) 1px;
+  height: var(--unseen) 1px;
+  overflow: var(--unseen) hidden;
+  clip-path: var(--unseen) inset(50%);
+}
+
+/* Stacked: the panel is narrow. The gauges get a row to themselves, and each layer's name goes under
+   its heights. */
 @container (width <= 56.25em) {
   .words { font-size: 1em; }
   .panel { column-gap: 0; width: min(100%, calc(28 * var(--text))); padding-inline: 1rem; }
@@ -147,62 +177,71 @@ dialog.help p { color: #e6dcff; }
   .layer { flex-direction: column; justify-content: start; }
 }
 
-@container (width <= 45em) { .words { --lines: 2; } }
-@container (width <= 23.5em) { .words { --lines: 3; } }
-
-/* In a tall window, this puts the title between the town's signs and the school's spire. */
-@media (max-aspect-ratio: 2/3) {
-  .banner { --headline: 9vw; top: max(0.5em, 0.66 * var(--stage) - 87vw); }
-  .banner p { font-size: 3.6vw; }
-}
-
+/* Short: the school needs the height, so the panel spreads sideways, in smaller text and as few rows
+   as will fit. */
 @container (height <= 32.5em), (height <= 42.5em) and (width <= 56.25em) {
   .dashboard { --gap: 0.2rem; bottom: 0.25rem; }
-  .words { --lines: 1; --padding: 0.1rem; font-size: 0.85em; }
+  .words { --padding: 0.1rem; font-size: 0.85em; }
   .panel { gap: 0.2rem 1rem; width: auto; padding-block: 0.2rem; font-size: calc(0.75 * var(--text)); }
   .gauges { flex-grow: 1; width: auto; min-width: 0; }
   .gauge { flex-grow: 1; width: calc(6 * var(--text)); }
-}
-
-@container (height <= 42.5em) and (width > 41.25em) {
   .layer { flex-direction: row; justify-content: center; }
 }
 
-/* Another row would crowd the school here, so only a screen reader gets the buttons' captions. */
-@container (height <= 32.5em) and (width <= 45em), (width <= 23.125em) {
-  .panel { column-gap: 0.5rem; padding-inline: 0.75rem 0.25rem; }
-  .controls .caption { position: absolute; width: 1px; height: 1px; overflow: hidden; clip-path: inset(50%); }
-}
-
-/* Here there's room for one caption, but not for two. */
-@container (width <= 29.375em), (height <= 42.5em) and (width <= 48.75em), (width > 56.25em) and (width <= 60em) {
-  .again .caption { position: absolute; width: 1px; height: 1px; overflow: hidden; clip-path: inset(50%); }
-}
-
+/* Small: there's no width to spread into, so the text shrinks again, and each layer's name goes back
+   under its heights. */
 @container (height <= 42.5em) and (width <= 41.25em) {
   .words { font-size: 0.75em; line-height: 1.25; }
   .notices p { padding-inline: 0.5rem; }
   .outlook { font-size: calc(0.65 * var(--text)); }
+  .layer { flex-direction: column; justify-content: start; }
 }
 
-@container (height <= 42.5em) and (width <= 34em) { .words { --lines: 2; } }
-
-/* Here every row is squeezed, and only a screen reader gets the layers' heights. */
+/* Squeezed: every row is as low as it can be, and the layers lose their heights. */
 @container (height <= 30em) and (width <= 41.25em) {
   .panel { row-gap: 0.1rem; line-height: 1.1; }
   .outlook { line-height: 1; }
   .layer { justify-content: center; padding-block: 0.1em; }
-  .layer dt { position: absolute; width: 1px; height: 1px; overflow: hidden; clip-path: inset(50%); }
+  .layer dt { --unseen: ; }
   .gauge { row-gap: 0.2rem; }
   .track { height: 0.35rem; }
   .controls button { height: calc(1.5 * var(--text)); padding-block: 0; }
+
+  /* Up to 600 px wide, narrower buttons keep the gauges, the ledger and the buttons in one row. */
+  @container (width <= 37.5em) {
+    .controls button, .controls .icon { width: calc(1.5 * var(--text)); min-width: 0; padding-inline: 0; }
+  }
+
+  /* Under 568 px they take two rows, and the ledger goes on one line to keep its row low. */
+  @container (width < 35.5em) {
+    .ledger { grid-template-columns: repeat(2, auto calc(2.9 * var(--text))); white-space: nowrap; }
+    .ledger dd { text-align: left; }
+  }
 }
 
-@container (height <= 30em) and (width <= 37.5em) {
-  .controls button, .controls .icon { width: calc(1.5 * var(--text)); min-width: 0; padding-inline: 0; }
+/* Captions go where they would push the buttons onto another row. These widths come from measuring
+   that row, so measure it again if its words change.
+
+   With both captions and a touch screen's larger buttons, the row fits from about 470 px when it's
+   stacked, 780 px when it's short and 960 px when it's wide. Up to there, "Fly it again" is an icon. */
+@container (width <= 29.375em), (height <= 42.5em) and (width <= 48.75em), (56.25em < width <= 60em) {
+  .again .caption { --unseen: ; }
 }
 
-@container (height <= 30em) and (width < 35.5em) {
-  .ledger { grid-template-columns: repeat(2, auto calc(2.9 * var(--text))); white-space: nowrap; }
-  .ledger dd { text-align: left; }
+/* With one caption, a short row fits from about 720 px, and a stacked one from about 370 px with a
+   mouse. Up to there, "Reel all in" is an icon too. A short window over 520 px high can spare a row. */
+@container (height <= 32.5em) and (width <= 45em), (width <= 23.125em) {
+  .panel { column-gap: 0.5rem; padding-inline: 0.75rem 0.25rem; }
+  .controls .caption { --unseen: ; }
+}
+
+/* The longest advice takes one line, except in these windows, of which none is in both blocks. It
+   takes two up to 720 px wide, or in the small layout's smaller text, up to 544 px. */
+@container (height > 42.5em) and (23.5em < width <= 45em), (height <= 42.5em) and (width <= 34em) {
+  .words { --lines: 2; }
+}
+
+/* In full-size text, it takes three up to 376 px wide. */
+@container (height > 42.5em) and (width <= 23.5em) {
+  .words { --lines: 3; }
 }
