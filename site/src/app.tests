@@ -1,8 +1,8 @@
-// Pinching and stretching by the mouse and by touch, and one flight from beginning to end.
+// Pinching and stretching by the mouse and by touch, and flights from beginning to end.
 import test_tabs { css, wait }
 import ./helpers {
-  altitude, fling, fly, has_kites, is_lit, open_school, screen_x, screen_y, stage, stretch,
-  take_turn,
+  altitude, fling, fly, gauges, has_kites, is_lit, open_school, screen_x, screen_y, small_window,
+  stage, stretch, take_turn, wait_for_stop,
 }
 import ./world/helpers as world { takeoff, ways_up }
 
@@ -71,4 +71,33 @@ test "a balanced fleet flies the school to the sunrise, and reeling it in lands 
   expect tab.is_visible("Five in the morning, on day 2 of summer.")
   tab.reload()
   expect tab.is_visible("Five in the morning, on the first day of summer.")
+}
+
+// Each row has its keys, with how often each is pressed, and what the gauges then read.
+const first_flight: List<(List<(Text, Int)>, Text)> = [
+  ([("left", 4), ("down", 5), ("up", 1)], "21%, 18° right, 0 m"),
+  ([("left", 3), ("down", 5), ("up", 1)], "47%, 3° right, 0 m"),
+  ([("left", 7), ("down", 5), ("up", 1)], "81%, 3° right, 0 m"),
+  ([("right", 1), ("down", 5), ("up", 1)], "142%, 11° right, 80 m"),
+  ([("right", 5), ("down", 2), ("up", 1)], "165%, 1° right, 159 m"),
+  ([("right", 5), ("down", 5), ("up", 1)], "103%, 10° left, 160 m"),
+  ([("left", 2), ("down", 5), ("up", 1)], "386%, 17° left, 240 m"),
+  ([("shift+left", 1), ("backspace", 1)], "276%, 10° right, 320 m"),
+  ([("shift+right", 2), ("backspace", 1)], "187%, 1° right, 400 m"),
+  ([("r", 1)], "0%, 0°, 0 m"),
+]
+
+test "the first flight in README.md goes as shown" {
+  set_time_limit(240s)
+  tab = open_school(size: small_window)
+  for (keys, shown) in first_flight {
+    for (key, times) in keys {
+      for _ in 0..times { tab.press(key) }
+    }
+
+    wait_for_stop(tab)
+    expect (gauges(tab) + [altitude(tab)]).join(", ") == shown
+  }
+
+  expect tab.is_visible("Morning 2")
 }
