@@ -83,6 +83,9 @@ export async function withTab({ isTouch, text }, use) {
     const load = async () => {
       await send("Page.navigate", { url: `http://127.0.0.1:${server.address().port}/` })
       while (!await run(() => document.readyState === "complete" && !!document.querySelector("canvas")));
+
+      // The page is still laid out and takes presses, but the browser needn't draw it at each size.
+      await run(() => { document.body.style.opacity = 0 })
       await wait(1)
     }
 
